@@ -1,0 +1,23 @@
+# Notes
+
+## Open questions
+SPEC.md is a short brief. These are the readings that were chosen, for the owner to confirm.
+
+- **When does a thrown team go back to its owner, and when into the pool?** A team is thrown if the
+  bounce that's left is at least its weight, and throwing it uses up that much. It goes back to its
+  owner if the bounce that reached it is at least twice its weight, and otherwise into the pool.
+- **What does a card left in hand cost?** One point, whatever it weighs. The lowest total wins.
+- **What if nobody can outweigh the last play?** Players may pass. After three passes in a row the
+  board is tipped into the pool, and whoever played last starts a new pile.
+- **Is a player out if their last play flings their own cards back?** No. A hand has to be empty
+  once the bounce has finished.
+
+## Rules that must always hold
+1. Every card is always in exactly one place: a hand, the board or the pool.
+2. A play is one diver or a matched team from my own hand, and it weighs more than the play before.
+   Every such play is allowed.
+3. The bounce goes from the lightest team to the heaviest, and does exactly what the preview showed.
+4. My opponents never see my hand, apart from the cards that they watched fly back into it.
+5. My opponents do remember those cards, and never believe that I hold one that I don't.
+6. A round can't get stuck or go on for ever, however many cards fly back.
+7. I score one point for each card left in my hand, and the lowest total wins.
