@@ -51,3 +51,13 @@ pub fn preview(board: [Dive], bounce: Int) -> List<Flight> {
 
   flights
 }
+
+// A team that outweighs the bounce isn't thrown, so a preview can leave out the team that's played.
+pub proof fn heavier_team_stays(board: [Dive], top: Dive, bounce: Int) {
+  require bounce < top.team.weight()
+  claim flights_by_rule(board + [top], bounce) == flights_by_rule(board, bounce)
+
+  if board.first() is some(lightest) and bounce >= lightest.team.weight() {
+    heavier_team_stays(board[1..], top, bounce - lightest.team.weight())
+  }
+}

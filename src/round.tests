@@ -1,0 +1,88 @@
+import ./helpers { cards_of, team }
+import ./cards { Diver }
+
+// Seat 0 leads, and the cards that nobody holds are in the pool.
+fn round_with(divers: [List<Diver>; seat_count]) -> Round {
+  var pool = Cards.full_deck(), hands: Hands = [Cards {}; seat_count]
+  for seat, hand in divers {
+    hands[seat] = cards_of(hand)
+    for diver in hand { pool.remove(team(diver)) }
+  }
+
+  Round { hands, pool, turn: 0 }
+}
+
+// Makes each move, and lets its bounce finish.
+fn Round.play_out(edit self, moves: [Move]) {
+  for move in moves {
+    @make(move)
+    while @stage() is :bouncing(_) { @throw_next() }
+  }
+}
+
+test "a deal gives everyone ten cards" (seed: u64, leader: Seat) {
+  var rng = random.new(seed)
+  round = Round.deal(leader, edit rng)
+  expect round.hands.all(hand => hand.size() == 10)
+  expect round.turn == leader and round.stage() is :choosing and round.pool.size() == 0
+}
+
+test "every seat is as likely to be dealt each diver" {
+  var rng = random.new(1), dealt = [[0; heaviest_diver]; seat_count]
+  for _ in 0..2000 {
+    for seat, hand in Round.deal(0, edit rng).hands {
+      for at, count in hand.counts { dealt[seat][at] += count }
+    }
+  }
+
+  expect dealt.all(totals => totals.all(total => 1850 < total < 2150))
+}
+
+test "the leader has to play, and the next play has to be heavier" {
+  var round = round_with([[4, 9], [2, 2, 4, 5], [1], [1]])
+  expect not round.allows(:pass) and not round.allows(:dive(team(4, 2)))
+  round.play_out([:dive(team(4))])
+  expect round.playable_teams() == [team(5)]
+  expect round.allows(:pass) and not round.allows(:dive(team(2, 2)))
+}
+
+test "a big jump sends the lightest team home, and the next into the pool" {
+  var round = round_with([[2, 9], [3, 9], [4, 9], [10, 9]])
+  round.play_out([:dive(team(2)), :dive(team(3)), :dive(team(4))])
+  pool_before = round.pool
+  round.make(:dive(team(10)))
+  expect not round.allows(:pass)  // Nobody moves until the bounce has finished.
+
+  round.throw_next()
+  expect round.hands[0] == cards_of([2, 9]) and round.pool == pool_before
+  round.throw_next()
+  expect round.hands[1] == cards_of([9]) and round.pool.count(3) == pool_before.count(3) + 1
+  expect round.board.map(dive => dive.team) == [team(4), team(10)] and round.stage() is :choosing
+}
+
+test "after three passes the board is cleared, and its last player leads" {
+  var round = round_with([[5, 9], [6, 9], [1], [1]])
+  round.play_out([:dive(team(5)), :dive(team(6)), :pass, :pass])
+  expect round.stage() is :choosing
+  round.play_out([:pass])
+  expect round.stage() is :sweeping
+  round.sweep()
+  expect round.board.is_empty() and round.turn == 1 and round.pool.size() == 36
+}
+
+test "a player who has passed may play on a later turn" {
+  var round = round_with([[5, 9], [8, 9], [6, 1], [1]])
+  round.play_out([:dive(team(5)), :pass, :dive(team(6)), :pass, :pass])
+  expect round.allows(:dive(team(8)))
+}
+
+test "an empty hand wins, but not if its last play flings its own cards back" {
+  moves: List<Move> = [:dive(team(2)), :dive(team(3)), :pass, :pass]
+  var gentle = round_with([[2, 6], [3, 1], [1], [1]])
+  gentle.play_out(moves + [:dive(team(6))])
+  expect gentle.stage() == :won(0)
+
+  var rough = round_with([[2, 7], [3, 1], [1], [1]])
+  rough.play_out(moves + [:dive(team(7))])
+  expect rough.stage() is :choosing and rough.hands[0] == cards_of([2])
+}
