@@ -57,6 +57,27 @@ spec fn gains(before: Hands, after: Hands, owner: Seat, team: Team) -> Bool {
   }
 }
 
+// Every step of a round makes this smaller, and it's never negative, so every round ends. The pool
+// only grows. Until the board is next tipped into it, the top weight only rises. Between two plays,
+// teams only leave the board, and the turn comes round to the last player.
+pub spec fn Round.steps_left(self) -> Int {
+  passes_left = if @board.last() is some(top) {
+    (top.owner - @turn + seat_count) % seat_count
+  } else {
+    0
+  }
+
+  250 * (40 - @pool.size()) + 5 * (40 - top_weight(@board)) + @board.size + passes_left
+}
+
+pub proof fn steps_left_is_never_negative(round: Round) { claim round.steps_left() >= 0 }
+
+// Someone who can't pass always has a team to play.
+pub proof fn there_is_always_a_move(round: Round) {
+  require round.stage() is :choosing
+  claim round.allows(:pass) or any diver: Diver { round.allows(:dive(Team { diver, size: 1 })) }
+}
+
 pub fn Round.deal(leader: Seat, edit rng: Rng) -> Round {
   var hands: Hands = [Cards {}; seat_count]
   deal_out(Cards.full_deck(), edit hands, [hand_size; seat_count], edit rng)
@@ -145,6 +166,7 @@ pub fn Round.playable_teams(self) -> List<Team> {
 
 pub fn Round.make(edit self, move: Move) {
   require @allows(move)
+  claim @steps_left() < (old self).steps_left()
   claim @turn == (old @turn + 1) % seat_count and @pool == old @pool
   claim match move {
     :dive(team) => @board == old @board + [Dive { owner: old @turn, team }]
@@ -169,6 +191,7 @@ pub fn Round.make(edit self, move: Move) {
 // Throws the lightest team off the board.
 pub fn Round.throw_next(edit self) {
   require @stage() is :bouncing(_)
+  claim @steps_left() < (old self).steps_left()
   claim @flights_due() == (old self).flights_due()[1..]
   claim @turn == old @turn
   claim if (old self).stage() is :bouncing(flight) {
@@ -190,6 +213,7 @@ pub fn Round.throw_next(edit self) {
 // Tips the whole board into the pool.
 pub fn Round.sweep(edit self) {
   require @stage() is :sweeping
+  claim @steps_left() < (old self).steps_left()
   claim @board.is_empty() and @hands == old @hands and @turn == old @turn
 
   for at, dive in @board {
