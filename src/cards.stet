@@ -48,6 +48,11 @@ pub fn Cards.remove(edit self, team: Team) {
   @counts[team.diver - 1] -= team.size
 }
 
+// Removes as many of the team's cards as there are.
+pub fn Cards.remove_up_to(edit self, team: Team) {
+  @counts[team.diver - 1] -= min(team.size, @count(team.diver))
+}
+
 // Lists the teams that these cards can form and that weigh more than `weight`, by diver and then by
 // size.
 pub fn Cards.teams_over(self, weight: Int) -> List<Team> {

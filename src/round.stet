@@ -1,4 +1,6 @@
 // One round, from the deal until someone's hand is empty.
+part sight
+
 import random { Rng }
 import ./bounce {
   Dive, Flight, bounce_from, flights_by_rule, heavier_team_stays, preview, throw, top_weight,
@@ -20,6 +22,8 @@ pub type Stage =
 
 pub type Round {
   pub readonly hands: Hands,
+  // The cards that everyone saw fly back into each hand, and that must still be there.
+  pub readonly remembered: Hands = [Cards {}; seat_count],
   pub readonly board: List<Dive> = [],
   pub readonly pool: Cards = Cards {},
   pub readonly turn: Seat,
@@ -30,6 +34,8 @@ pub type Round {
   claim every diver: Diver {
     held(@hands, diver) + on_board(@board, diver) + @pool.count(diver) == copies_of_each
   }
+  // Nobody is remembered to hold a card that they don't.
+  claim is_part_of(@remembered, @hands)
   // Each team on the board outweighs all those before it.
   claim is_ever_heavier(@board)
   // A team never throws itself.
@@ -40,6 +46,12 @@ spec fn held(hands: Hands, diver: Diver) -> Int {
 }
 
 spec fn on_board(board: [Dive], diver: Diver) -> Int { board.sum(dive => dive.team.count(diver)) }
+
+spec fn is_part_of(part: Hands, whole: Hands) -> Bool {
+  every seat: Seat {
+    every diver: Diver { part[seat].count(diver) <= whole[seat].count(diver) }
+  }
+}
 
 spec fn is_ever_heavier(board: [Dive]) -> Bool {
   every later in 0..board.size {
@@ -79,6 +91,8 @@ pub proof fn there_is_always_a_move(round: Round) {
 }
 
 pub fn Round.deal(leader: Seat, edit rng: Rng) -> Round {
+  claim result.remembered.all(cards => cards == Cards {})
+
   var hands: Hands = [Cards {}; seat_count]
   deal_out(Cards.full_deck(), edit hands, [hand_size; seat_count], edit rng)
   Round { hands, turn: leader }
@@ -95,12 +109,14 @@ fn deal_out(deck: Cards, edit hands: Hands, sizes: [Int; seat_count], edit rng: 
   rng.shuffle(edit gaps)
 
   for diver in 1..heaviest_diver + 1 {
+    invariant is_part_of(old hands, hands)
     invariant every other: Diver {
       held(hands, other)
         == held(old hands, other) + if other < diver { deck.count(other) } else { 0 }
     }
 
     for dealt in 0..deck.count(diver) {
+      invariant is_part_of(old hands, hands)
       invariant every other: Diver {
         held(hands, other)
           == held(old hands, other)
@@ -174,6 +190,14 @@ pub fn Round.make(edit self, move: Move) {
     :pass => @board == old @board and @hands == old @hands and @flights_due().is_empty()
   }
 
+  // A card is forgotten only when one like it is played from that hand.
+  claim every seat: Seat {
+    every diver: Diver {
+      played = if move is :dive(team) and seat == old @turn { team.count(diver) } else { 0 }
+      @remembered[seat].count(diver) == max((old @remembered)[seat].count(diver) - played, 0)
+    }
+  }
+
   // The bounce that's now due is the one that was previewed.
   claim if move is :dive(team) { @flights_due() == (old self).preview(team) }
 
@@ -182,6 +206,7 @@ pub fn Round.make(edit self, move: Move) {
     dive = Dive { owner: @turn, team }
     proof heavier_team_stays(@board, dive, @bounce)
     @hands[@turn].remove(team)
+    @remembered[@turn].remove_up_to(team)
     @board.push(dive)
   }
 
@@ -196,8 +221,10 @@ pub fn Round.throw_next(edit self) {
   claim @turn == old @turn
   claim if (old self).stage() is :bouncing(flight) {
     old @board == [flight.dive] + @board and match flight.landing {
-      :home => gains(old @hands, @hands, flight.dive.owner, flight.dive.team) and @pool == old @pool
-      :pool => @hands == old @hands
+      :home => gains(old @hands, @hands, flight.dive.owner, flight.dive.team)
+        and gains(old @remembered, @remembered, flight.dive.owner, flight.dive.team)
+        and @pool == old @pool
+      :pool => @hands == old @hands and @remembered == old @remembered
     }
   }
 
@@ -205,7 +232,10 @@ pub fn Round.throw_next(edit self) {
   Dive { owner, team } = @board.remove(0)
   @bounce -= team.weight()
   match flight.landing {
-    :home => @hands[owner].add(team)
+    :home => {
+      @hands[owner].add(team)
+      @remembered[owner].add(team)
+    }
     :pool => @pool.add(team)
   }
 }
@@ -215,6 +245,7 @@ pub fn Round.sweep(edit self) {
   require @stage() is :sweeping
   claim @steps_left() < (old self).steps_left()
   claim @board.is_empty() and @hands == old @hands and @turn == old @turn
+  claim @remembered == old @remembered
 
   for at, dive in @board {
     invariant every diver: Diver {

@@ -86,3 +86,44 @@ test "an empty hand wins, but not if its last play flings its own cards back" {
   rough.play_out(moves + [:dive(team(7))])
   expect rough.stage() is :choosing and rough.hands[0] == cards_of([2])
 }
+
+// Seat 0's pair of 1s has been flung back, and it's seat 3's turn.
+fn round_with_returned_pair() -> Round {
+  var round = round_with([[1, 1, 1, 9], [3, 5, 6], [7, 8, 10], [2, 4]])
+  round.play_out([:dive(team(1, 2)), :dive(team(3)), :dive(team(7))])
+  round
+}
+
+test "returned cards are remembered, and the rest of that hand stays hidden" {
+  sight = round_with_returned_pair().sight()
+  expect sight.known == [cards_of([1, 1]), Cards {}, Cards {}, cards_of([2, 4])]
+  expect sight.hand_sizes == [4, 2, 2, 2]
+  expect sight.unseen() == cards_of([1, 5, 6, 8, 9, 10])
+}
+
+test "a remembered card is forgotten when one like it is played" {
+  var round = round_with_returned_pair()
+  round.play_out([:pass, :dive(team(9)), :pass, :pass, :pass])
+  round.sweep()
+  expect round.remembered[0] == cards_of([1, 1])
+  round.play_out([:dive(team(1))])
+  expect round.remembered[0] == cards_of([1]) and round.hands[0] == cards_of([1, 1])
+}
+
+test "a guess at the round looks the same to the player who made it" (seed: u64) {
+  sight = round_with_returned_pair().sight()
+  var rng = random.new(seed)
+  expect sight.imagine(edit rng).sight() == sight
+}
+
+test "guesses try each unseen card in each of the other hands" {
+  sight = round_with_returned_pair().sight()
+  var rng = random.new(1), places = Set<(Int, Int)>()
+  for _ in 0..100 {
+    for seat, hand in sight.imagine(edit rng).hands[..3] {
+      for single in hand.teams_over(0) { places.add((seat, single.diver)) }
+    }
+  }
+
+  expect places.size == 3 * 6
+}

@@ -1,0 +1,77 @@
+// What one player can know about a round.
+part of round
+
+// All that the player whose turn it is can see or remember.
+pub type Sight {
+  pub readonly seat: Seat,
+  // This player's whole hand, and the cards that were seen to fly back into each of the others.
+  pub readonly known: Hands,
+  pub readonly hand_sizes: [Int; seat_count],
+  remembered: Hands,
+  board: List<Dive>,
+  pool: Cards,
+}
+  claim every diver: Diver {
+    held(@known, diver) + on_board(@board, diver) + @pool.count(diver) <= copies_of_each
+  }
+  claim is_part_of(@remembered, @known)
+  claim is_ever_heavier(@board)
+
+pub fn Round.sight(self) -> Sight {
+  claim result.seat == @turn
+  claim every seat: Seat {
+    result.known[seat] == if seat == @turn { @hands[seat] } else { @remembered[seat] }
+  }
+
+  var known = @remembered
+  known[@turn] = @hands[@turn]
+  Sight {
+    seat: @turn,
+    known,
+    hand_sizes: [@hands[0].size(), @hands[1].size(), @hands[2].size(), @hands[3].size()],
+    remembered: @remembered,
+    board: @board,
+    pool: @pool,
+  }
+}
+
+// However the hidden cards are shared among the other hands, a player's sight is the same.
+pub proof fn hidden_cards_are_unseen(a: Round, b: Round) {
+  require a.turn == b.turn and a.hands[a.turn] == b.hands[b.turn]
+  require a.board == b.board and a.pool == b.pool and a.remembered == b.remembered
+  require every seat: Seat { a.hands[seat].size() == b.hands[seat].size() }
+  claim a.sight() == b.sight()
+}
+
+// The cards that are somewhere in the other hands, though this player can't tell whose.
+fn Sight.unseen(self) -> Cards {
+  claim every diver: Diver {
+    result.count(diver)
+      == copies_of_each - held(@known, diver) - on_board(@board, diver) - @pool.count(diver)
+  }
+
+  var unseen = Cards.full_deck()
+  for diver in 1..heaviest_diver + 1 {
+    invariant every done in 1..diver {
+      unseen.count(done)
+        == copies_of_each - held(@known, done) - on_board(@board, done) - @pool.count(done)
+    }
+
+    seen = @known.sum(hand => hand.count(diver))
+      + @board.sum(dive => dive.team.count(diver))
+      + @pool.count(diver)
+    unseen.counts[diver - 1] = copies_of_each - seen
+  }
+
+  unseen
+}
+
+// Guesses at the whole round, by dealing the unseen cards at random among the other hands.
+pub fn Sight.imagine(self, edit rng: Rng) -> Round {
+  // Every guess puts the remembered cards where they are.
+  claim is_part_of(@known, result.hands)
+
+  var hands = @known
+  deal_out(@unseen(), edit hands, @hand_sizes, edit rng)
+  Round { hands, remembered: @remembered, board: @board, pool: @pool, turn: @seat }
+}
