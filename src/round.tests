@@ -1,3 +1,4 @@
+import ./opponent { Opponent }
 import ./helpers { cards_of, team }
 import ./cards { Diver }
 
@@ -126,4 +127,12 @@ test "guesses try each unseen card in each of the other hands" {
   }
 
   expect places.size == 3 * 6
+}
+
+test "an opponent leads just heavily enough to shut out a last card that it remembers" {
+  (last_card, elsewhere) = each((8, 9), (9, 8))
+  var round = round_with([[8, 9, 10], [last_card], [4, elsewhere], [1, 1]])
+  round.remembered[1] = round.hands[1]
+  move = each(Opponent.bruno, Opponent.marge).choose(round.sight(), each(0, 1, 2))
+  expect move == :dive(team(last_card))
 }

@@ -1,0 +1,79 @@
+// The computer players. Each is given only a `Sight`. It imagines some deals that fit what it can
+// see and remember, plays each move out to the end in every one, and picks the move that did best.
+import random
+import ./cards { Seat, Team }
+import ./round { Move, Round, Sight }
+
+// More `guesses` make a steadier player. `mischief` is what it would give, in the units of
+// `outcome`, to fling one card back at someone else.
+pub table Opponent | title: Str | guesses: Int | mischief: Int {
+  pip              | "Pip"      | 4            | 0
+  bruno            | "Bruno"    | 20           | 2
+  marge            | "Marge"    | 100          | 0
+}
+
+pub fn Opponent.choose(self, sight: Sight, seed: u64) -> Move uses nothing {
+  var rng = random.new(seed)
+  guesses = List.filled_by(@guesses, _ => sight.imagine(edit rng))
+
+  // A player's own moves are the same in every guess.
+  var moves = guesses[0].playable_teams().map(team => Move.dive(team))
+  if guesses[0].allows(:pass) { moves.push(:pass) }
+
+  moves.max_by(move => guesses.sum(guess => @value_of(move, guess)))
+    else panic("there's always a move")
+}
+
+fn Opponent.value_of(self, move: Move, guess: Round) -> Int {
+  var future = copy guess
+  future.make(move)
+  finish_quickly(edit future)
+  fun = if move is :dive(team) { @mischief * cards_flung_home(guess, team).at_others } else { 0 }
+  outcome(future, guess.turn) + fun
+}
+
+// How many fewer cards this seat is left with than each of the others, added up.
+fn outcome(finished: Round, seat: Seat) -> Int {
+  finished.hands.sum(hand => hand.size() - finished.hands[seat].size())
+}
+
+fn finish_quickly(edit future: Round) {
+  loop {
+    match future.stage() {
+      :choosing => future.make(quick_move(future))
+      :bouncing(_) => future.throw_next()
+      :sweeping => future.sweep()
+      :won(_) => return
+    }
+  }
+}
+
+// A rule of thumb, which everyone follows in an imagined round.
+fn quick_move(guess: Round) -> Move {
+  best = guess.playable_teams().max_by(team => appeal(guess, team)) else return :pass
+  if appeal(guess, best) < -10 and guess.allows(:pass) { :pass } else { :dive(best) }
+}
+
+// It's good to shed a whole set, to save heavy teams for later, and to fling other people's cards.
+fn appeal(guess: Round, team: Team) -> Int {
+  is_whole_set = guess.hands[guess.turn].count(team.diver) == team.size
+  flung = cards_flung_home(guess, team)
+  (if is_whole_set { 20 } else { -10 })
+    + 2 * team.size
+    - team.weight()
+    + 9 * flung.at_others
+    - 25 * flung.at_self
+}
+
+data Flung { at_self: Int = 0, at_others: Int = 0 }
+
+fn cards_flung_home(guess: Round, team: Team) -> Flung {
+  var flung = Flung {}
+  for flight in guess.preview(team) {
+    if flight.landing is :pool { continue }
+    edit count = if flight.dive.owner == guess.turn { flung.at_self } else { flung.at_others }
+    count += flight.dive.team.size
+  }
+
+  flung
+}
