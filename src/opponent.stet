@@ -26,7 +26,7 @@ pub fn Opponent.choose(self, sight: Sight, seed: u64) -> Move uses nothing {
 
 fn Opponent.value_of(self, move: Move, guess: Round) -> Int {
   var future = copy guess
-  future.make(move)
+  future.make(move)  // allow(slow-guard): the check looks at no more than forty cards.
   finish_quickly(edit future)
   fun = if move is :dive(team) { @mischief * cards_flung_home(guess, team).at_others } else { 0 }
   outcome(future, guess.turn) + fun
@@ -40,6 +40,7 @@ fn outcome(finished: Round, seat: Seat) -> Int {
 fn finish_quickly(edit future: Round) {
   loop {
     match future.stage() {
+      // allow(slow-guard): the check looks at no more than forty cards.
       :choosing => future.make(quick_move(future))
       :bouncing(_) => future.throw_next()
       :sweeping => future.sweep()

@@ -1,6 +1,7 @@
 // One round, from the deal until someone's hand is empty.
 part sight
 
+import arrays
 import random { Rng }
 import ./bounce {
   Dive, Flight, bounce_from, flights_by_rule, heavier_team_stays, preview, throw, top_weight,
@@ -128,6 +129,8 @@ fn deal_out(deck: Cards, edit hands: Hands, sizes: [Int; seat_count], edit rng: 
     }
   }
 }
+
+pub fn Round.hand_sizes(self) -> [Int; seat_count] { arrays.map(@hands, hand => hand.size()) }
 
 pub fn Round.stage(self) -> Stage {
   // The next team to be thrown is the first of those that are still due.

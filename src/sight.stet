@@ -28,7 +28,7 @@ pub fn Round.sight(self) -> Sight {
   Sight {
     seat: @turn,
     known,
-    hand_sizes: [@hands[0].size(), @hands[1].size(), @hands[2].size(), @hands[3].size()],
+    hand_sizes: @hand_sizes(),
     remembered: @remembered,
     board: @board,
     pool: @pool,

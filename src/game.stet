@@ -1,0 +1,116 @@
+// A whole game: several rounds, their scores, and who sits where.
+import random { Rng }
+import ./cards { Seat, seat_count }
+import ./opponent { Opponent }
+import ./round { Move, Round }
+
+// Everyone leads once.
+pub const round_count = seat_count
+
+pub const your_seat = 0
+
+pub table opponent_at(seat: Seat) -> Opponent? {
+  0    => none
+  1    => :pip
+  2    => :bruno
+  else => :marge
+}
+
+pub type Scores = [Int; seat_count]
+
+pub type Game {
+  pub readonly round: Round,
+  // The scores of the rounds before this one.
+  pub readonly earlier: List<Scores> = [],
+  dealer: Rng,
+  // The opponents have their own random numbers, which say nothing about the deal.
+  hunches: Rng,
+}
+  claim @earlier.size < round_count
+
+pub fn Game.new(seed: u64) -> Game {
+  claim result.earlier.is_empty()
+
+  var dealer = random.stream(seed, 0)
+  first = Round.deal(your_seat, edit dealer)
+  Game { round: first, dealer, hunches: random.stream(seed, 1) }
+}
+
+pub fn Game.round_number(self) -> Int { @earlier.size + 1 }
+
+pub fn Game.is_your_turn(self) -> Bool { @round.stage() is :choosing and @round.turn == your_seat }
+
+pub fn Game.is_round_over(self) -> Bool { @round.stage() is :won(_) }
+
+pub fn Game.is_over(self) -> Bool { @is_round_over() and @round_number() == round_count }
+
+pub fn Game.make_your_move(edit self, move: Move) {
+  require @is_your_turn() and @round.allows(move)
+  claim @earlier == old @earlier
+
+  @round.make(move)
+}
+
+// Asks the opponent whose turn it is for a move, and makes it.
+pub fn Game.make_opponent_move(edit self) -> Move {
+  require @round.stage() is :choosing and not @is_your_turn()
+  claim @earlier == old @earlier
+
+  // An opponent is shown its own sight, and nobody else's.
+  claim before Opponent.choose(_, sight, _) {
+    sight == (old @round).sight() and sight.seat != your_seat
+  }
+
+  player = opponent_at(@round.turn) else never
+  move = player.choose(@round.sight(), @hunches.next())
+
+  // allow(slow-guard): this referees the opponents, and looks at no more than forty cards.
+  @round.make(move)
+  move
+}
+
+pub fn Game.throw_next(edit self) {
+  require @round.stage() is :bouncing(_)
+
+  @round.throw_next()
+}
+
+pub fn Game.sweep(edit self) {
+  require @round.stage() is :sweeping
+
+  @round.sweep()
+}
+
+pub fn Game.start_next_round(edit self) {
+  require @is_round_over() and not @is_over()
+  claim @score_sheet()[..@earlier.size] == (old self).score_sheet()
+
+  @earlier = @score_sheet()
+  @round = Round.deal(@earlier.size, edit @dealer)
+}
+
+// Has a row for each round that's over. Each card left in a hand is one point.
+pub fn Game.score_sheet(self) -> List<Scores> {
+  claim result.size == @earlier.size + Int(@is_round_over())
+  claim result[..@earlier.size] == @earlier
+  claim if @is_round_over() {
+    every seat: Seat {
+      result[@earlier.size][seat] == @round.hands[seat].counts.sum()
+    }
+  }
+
+  if @is_round_over() { @earlier + [@round.hand_sizes()] } else { @earlier }
+}
+
+pub fn Game.total(self, seat: Seat) -> Int { @score_sheet().sum(scores => scores[seat]) }
+
+// The seats with the lowest total, who share the win if there are several.
+pub fn Game.leaders(self) -> List<Seat> {
+  claim every seat: Seat {
+    result.has(seat) == every other: Seat { @total(seat) <= @total(other) }
+  }
+
+  lowest = min(min(@total(0), @total(1)), min(@total(2), @total(3)))
+  seats: List<Seat> = [0, 1, 2, 3]
+  seats.filter(seat => @total(seat) == lowest)
+}

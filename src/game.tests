@@ -1,0 +1,42 @@
+// You play your lightest team whenever you can.
+fn Game.finish_round(edit self) {
+  loop {
+    match @round.stage() {
+      :choosing if @is_your_turn() => {
+        lightest = @round.playable_teams().min_by(team => team.weight())
+        @make_your_move(if lightest is some(team) { :dive(team) } else { :pass })
+      }
+      :choosing => _ = @make_opponent_move()
+      :bouncing(_) => @throw_next()
+      :sweeping => @sweep()
+      :won(_) => return
+    }
+  }
+}
+
+test "a game has four rounds, everyone leads one, and the cards left add up to the totals" {
+  set_time_limit(120s)
+  var game = Game.new(11), totals = [0; seat_count]
+  for leader in 0..4 {
+    if leader > 0 { game.start_next_round() }
+    expect game.round.turn == leader and game.round.hand_sizes() == [10, 10, 10, 10]
+    expect game.score_sheet().size == leader and not game.is_over()
+
+    game.finish_round()
+    for seat, hand in game.round.hands { totals[seat] += hand.size() }
+    expect game.round.hand_sizes().count(size => size == 0) == 1
+    expect [game.total(0), game.total(1), game.total(2), game.total(3)] == totals
+  }
+
+  expect game.is_over()
+}
+
+test "the lowest total leads, and a tie is shared" {
+  expect Game { ..Game.new(1), earlier: [[3, 0, 5, 2], [0, 4, 1, 2]] }.leaders() == [0]
+  expect Game { ..Game.new(1), earlier: [[3, 0, 5, 2], [1, 2, 1, 0]] }.leaders() == [1, 3]
+}
+
+test "a seed gives the same deal each time, and another seed gives another" {
+  expect Game.new(5).round.hands == Game.new(5).round.hands
+  expect Game.new(5).round.hands != Game.new(6).round.hands
+}
