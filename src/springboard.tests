@@ -1,0 +1,52 @@
+import ./bounce { preview }
+import ./helpers { cards_of, team }
+
+fn picture(board: [Dive], bounce: Int) -> List<Text> {
+  var frame = Frame.new((80, 24))
+  draw_board(edit frame)
+  draw_pile(edit frame, board, preview(board, bounce))
+  draw_pool(edit frame, cards_of([1, 1, 10]))
+  frame.text().lines().map(line => Text(line.trim_end()))
+}
+
+fn last_columns(line: Str, from: Size) -> Text {
+  line.char_list()[from..].map(char => "{char}").join("")
+}
+
+test "the board shows each team, its weight and owner, and where it would land" {
+  lines = picture(
+    [
+      Dive { owner: 1, team: team(2) },
+      Dive { owner: 0, team: team(3) },
+      Dive { owner: 2, team: team(2, 2) },
+    ],
+    6,
+  )
+  expect lines[6..14].map(line => last_columns(line, from: 40)) == [
+    " hit 6  hit 4",
+    " ↑home  ↓pool",
+    "  (o>    ^.^   (o> (o>",
+    "   2      3     2   2",
+    "  / \\    / \\   / \\ / \\",
+    "▀▀▀▀▀▀▀▀▀▀▀▀▀▀▀▀▀▀▀▀▀▀▀",
+    "   2      3       4",
+    "  Pip    You    Bruno",
+  ]
+}
+
+test "the pool counts each diver" {
+  tally = picture([], 0)[water_row + 1]
+  expect tally.starts_with(" 1 ●●··  2 ····") and tally.ends_with("10 ●···")
+}
+
+test "up to twenty teams fit on the board without overlapping" {
+  board = List.filled(each(1..=20), Dive { owner: 0, team: team(5, each(1..=4)) })
+  placed = spots(board)
+  reach = if placed[0].is_tower { 1 } else { 2 * board[0].team.size - 1 }
+  expect placed[0].middle - reach >= 2 and placed[board.size - 1].middle + reach < tip
+  for at in 1..board.size {
+    expect placed[at - 1].middle + reach < placed[at].middle - reach
+  }
+
+  expect picture(board, 0)[..4].all(line => line.is_empty())
+}
