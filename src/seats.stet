@@ -1,0 +1,122 @@
+// Draws the opponents along the top of the screen, and your hand along the bottom.
+import extra/tui { Frame, Style }
+import ./art {
+  Area, animal, bold, diver_column, faint, plain, put_before, put_box, put_centered, seat_name,
+  seat_style, team_label,
+}
+import ./cards { Cards, Diver, Seat, Team, heaviest_diver }
+import ./game { your_seat }
+import ./round { Move }
+
+const panel_width = 26
+const hand_row = 18
+
+// What you may know about an opponent. Their hand isn't here, so it can't be drawn by mistake.
+pub data Panel {
+  seat: Seat,
+  hand_size: Size,
+  remembered: Cards,
+  points: Int,
+  last_move: Move?,
+  is_active: Bool,
+}
+
+fn panel_left(seat: Seat) -> Int { (seat - 1) * (panel_width + 1) }
+
+// The column and row that this seat's cards fly from and to.
+pub fn hand_position(seat: Seat, diver: Diver) -> (Int, Int) {
+  if seat == your_seat {
+    (diver_column(diver) + 3, hand_row + 3)
+  } else {
+    (panel_left(seat) + panel_width / 2, 3)
+  }
+}
+
+pub fn draw_panel(edit frame: Frame, panel: Panel) {
+  style = Style { ..seat_style(panel.seat), bold: panel.is_active }
+  left = panel_left(panel.seat)
+  put_box(
+    edit frame,
+    Area { left, top: 1, width: panel_width, height: 3 },
+    style,
+    is_heavy: panel.is_active,
+  )
+  frame.put(left + 1, 1, " {seat_name(panel.seat)} ", Style { ..style, bold: true })
+  put_before(
+    edit frame,
+    left + panel_width - 1,
+    1,
+    " {panel.points.with_noun("point", "points")} ",
+    style,
+  )
+  frame.put(left + 1, 3, " {panel.hand_size.with_noun("card", "cards")} ", plain)
+  if panel.last_move is some(move) {
+    summary = match move {
+      :dive(team) => " {team_label(team)} "
+      :pass => " passed "
+    }
+
+    put_before(edit frame, left + panel_width - 1, 3, summary, plain)
+  }
+
+  // The cards that flew back are face up. Four Whales among ten cards leave no room for a margin.
+  margin = if panel.remembered.count(heaviest_diver) == 4 { 1 } else { 2 }
+  frame.put(left + margin, 2, "", style)
+  for diver in 1..=heaviest_diver {
+    for _ in 0..panel.remembered.count(diver) {
+      frame.append("{diver}", Style { ..style, reverse: true })
+      frame.append(" ", style)
+    }
+  }
+
+  frame.append("▒ ".repeat(panel.hand_size - panel.remembered.size()).trim_end(), style)
+}
+
+// Divers that aren't in any of the `playable` teams are faint.
+pub fn draw_hand(
+  edit frame: Frame,
+  hand: Cards,
+  remembered: Cards,
+  playable: [Team],
+  selected: Team?,
+) {
+  for diver in 1..=heaviest_diver {
+    left = diver_column(diver)
+    count = hand.count(diver)
+    if count == 0 {
+      put_centered(edit frame, left + 3, hand_row + 2, "·", faint)
+      continue
+    }
+
+    picked = selected?.count(diver) else 0
+    style = if picked > 0 {
+      Style { ..seat_style(your_seat), bold: true }
+    } else if playable.any(team => team.diver == diver) {
+      plain
+    } else {
+      faint
+    }
+
+    put_box(
+      edit frame,
+      Area { left, top: hand_row, width: 7, height: 5 },
+      style,
+      is_heavy: picked > 0,
+    )
+    frame.put(left + 1, hand_row, " {diver} ", Style { ..style, bold: not style.dim })
+    put_centered(edit frame, left + 3, hand_row + 1, animal(diver).face, style)
+    put_centered(edit frame, left + 3, hand_row + 2, animal(diver).name, style)
+    put_centered(
+      edit frame,
+      left + 3,
+      hand_row + 3,
+      "●".repeat(picked) + "○".repeat(count - picked),
+      style,
+    )
+
+    seen = remembered.count(diver)
+    if seen > 0 {
+      frame.put(left + 1, hand_row + 4, "{seen}seen", Style { color: :yellow })
+    }
+  }
+}

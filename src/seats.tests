@@ -1,0 +1,39 @@
+import ./helpers { cards_of, team }
+
+fn lines_of(frame: Frame) -> List<Text> { frame.text().lines().map(line => Text(line.trim_end())) }
+
+fn pip_with(hand_size: Size, remembered: [Diver], last_move: Move?) -> List<Text> {
+  var frame = Frame.new((80, 24))
+  draw_panel(edit frame, Panel {
+    seat: 1,
+    hand_size,
+    remembered: cards_of(remembered),
+    points: 3,
+    last_move,
+    is_active: false,
+  })
+
+  copy lines_of(frame)[1..4]
+}
+
+test "an opponent's returned cards are face up, and the rest are face down" {
+  expect pip_with(5, [2, 2, 7], :dive(team(4, 2)))
+    == ["╭ Pip ───────── 3 points ╮", "│ 2 2 7 ▒ ▒              │", "╰ 5 cards ────────── 4+4 ╯"]
+}
+
+test "the widest hand and the longest move fit in a panel" {
+  expect pip_with(10, [10, 10, 10, 10], :dive(team(10, 4)))[1..]
+    == ["│10 10 10 10 ▒ ▒ ▒ ▒ ▒ ▒ │", "╰ 10 cards ─ 10+10+10+10 ╯"]
+}
+
+test "your hand shows the team that you've picked, and the cards that the others have seen" {
+  var frame = Frame.new((24, 24))
+  draw_hand(edit frame, cards_of([1, 3, 3, 3]), cards_of([1]), [team(3, 2)], team(3, 2))
+  expect lines_of(frame)[18..23] == [
+    "╭ 1 ──╮         ┏ 3 ━━┓",
+    "│ o_o │         ┃ ^.^ ┃",
+    "│Frog │    ·    ┃Otter┃",
+    "│  ○  │         ┃ ●●○ ┃",
+    "╰1seen╯         ┗━━━━━┛",
+  ]
+}
