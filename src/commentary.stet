@@ -1,0 +1,84 @@
+// Says in words what a play would do, and what's happening.
+import ./art { animal, screen_width, seat_name, team_label }
+import ./bounce { Dive, Flight, bounce_from, preview, top_weight }
+import ./cards { Cards, Seat, Team }
+import ./game { your_seat }
+
+fn team_name(team: Team) -> Text {
+  plural = animal(team.diver).plural
+  match team.size {
+    1 => if team.diver == 3 { "an Otter" } else { "a {animal(team.diver).name}" }
+    2 => "two {plural}"
+    3 => "three {plural}"
+    else => "four {plural}"
+  }
+}
+
+// Such as "You pass" or "Pip passes".
+pub fn does(seat: Seat, you_form: Str, other_form: Str) -> Text {
+  "{seat_name(seat)} {if seat == your_seat { you_form } else { other_form }}"
+}
+
+// Such as "your 4+4" or "Pip's 7".
+fn whose(dive: Dive) -> Text {
+  owner = if dive.owner == your_seat { "your" } else { "{seat_name(dive.owner)}'s" }
+  "{owner} {team_label(dive.team)}"
+}
+
+fn weigh_in(board: [Dive], team: Team) -> Text {
+  if board.is_empty() {
+    return "{team_name(team)}, weighing {team.weight()}, on the empty board."
+  }
+
+  "{team_name(team)}, weighing {team.weight()}. The bounce is {team.weight()} − {top_weight(board)} = {bounce_from(board, team)}."
+}
+
+// `board` is the board before the play.
+pub fn describe_play(board: [Dive], dive: Dive) -> Text {
+  "{does(dive.owner, "play", "plays")} {weigh_in(board, dive.team)}"
+}
+
+pub fn describe_flight(flight: Flight) -> Text {
+  weight = flight.dive.team.weight()
+  match flight.landing {
+    :home =>
+      "A bounce of {flight.force} is at least twice {weight}, so {whose(flight.dive)} flies home."
+    :pool => "A bounce of {flight.force} throws {whose(flight.dive)} into the pool."
+  }
+}
+
+// Two lines about the team that you've picked, or about having to pass.
+pub fn describe_choice(board: [Dive], hand: Cards, picked: Team?) -> (Text, Text) {
+  team = picked
+    else return (
+      "Nothing in your hand weighs more than {top_weight(board)}.",
+      "Press Enter to pass.",
+    )
+  flights = preview(board, bounce_from(board, team))
+  headline = "Play {weigh_in(board, team)}"
+  if hand.size() > team.size { return (headline, describe_flights(board, flights)) }
+
+  comes_back = flights.any(flight => flight.landing is :home and flight.dive.owner == your_seat)
+  (
+    headline,
+    if comes_back {
+      "You won't be out, since it flings your own cards back to you."
+    } else {
+      "That empties your hand, and wins the round!"
+    },
+  )
+}
+
+fn describe_flights(board: [Dive], flights: [Flight]) -> Text {
+  lightest = board.first() else return "The next player will have to outweigh it."
+  if flights.is_empty() { return "That's too gentle to throw {whose(lightest)}." }
+
+  parts = flights.map(
+    flight => "{whose(flight.dive)} {if flight.landing is :home { "home" } else { "into the pool" }}"
+  )
+  in_full = "It throws {parts.join(", then ")}."
+  if in_full.char_count() <= screen_width - 2 { return in_full }
+
+  going_home = flights.count(flight => flight.landing is :home)
+  "It throws {flights.size} teams: {going_home} home and {flights.size - going_home} into the pool, as marked above."
+}

@@ -1,0 +1,35 @@
+import ./helpers { cards_of, team }
+
+const pile = [Dive { owner: 0, team: team(2) }, Dive { owner: 1, team: team(3) }]
+const full_hand = cards_of([4, 4, 5, 8, 9])
+
+test "a choice says what it weighs and what it throws" {
+  expect describe_choice(pile, full_hand, team(4, 2))
+    == (
+      "Play two Goats, weighing 8. The bounce is 8 − 3 = 5.",
+      "It throws your 2 home, then Pip's 3 into the pool.",
+    )
+  expect describe_choice(pile, full_hand, team(4)).1 == "That's too gentle to throw your 2."
+  expect describe_choice([], full_hand, team(5)).0 == "Play a Seal, weighing 5, on the empty board."
+  expect describe_choice(pile, cards_of([1]), none).0 == "Nothing in your hand weighs more than 3."
+}
+
+test "a last play says whether it really wins" {
+  expect describe_choice(pile, cards_of([6]), team(6)).1.contains("wins the round")
+  expect describe_choice(pile, cards_of([7]), team(7)).1.contains("won't be out")
+}
+
+test "a bounce that's too long for one line is summed up" {
+  tall_pile = List.filled_by(7, at => Dive { owner: 3, team: team(at + 2) })
+  expect describe_choice(tall_pile, cards_of([1, 7, 7, 7, 7]), team(7, 4)).1
+    == "It throws 5 teams: 4 home and 1 into the pool, as marked above."
+}
+
+test "plays and flights are described as they happen" {
+  expect describe_play(pile, Dive { owner: 2, team: team(3, 3) })
+    == "Bruno plays three Otters, weighing 9. The bounce is 9 − 3 = 6."
+  expect preview(pile, 6).map(describe_flight) == [
+    "A bounce of 6 is at least twice 2, so your 2 flies home.",
+    "A bounce of 4 throws Pip's 3 into the pool.",
+  ]
+}
