@@ -3,12 +3,11 @@ import extra/term_ui as ui
 import extra/tui { Frame, Style }
 import ./app { App }
 import ./art { bold, faint, plain, put_before, screen_height, screen_width, seat_style }
-import ./bounce { preview }
 import ./cards { heaviest_diver, seat_count }
 import ./commentary { describe_choice }
 import ./game { round_count, your_seat }
+import ./scene { draw_scene }
 import ./seats { Panel, draw_hand, draw_panel }
-import ./springboard { draw_board, draw_pile, draw_pool }
 
 const tick = 40ms
 const message_row = 16
@@ -76,18 +75,8 @@ fn draw_game(edit frame: Frame, app: App) {
     app.picked(),
   )
   draw_messages(edit frame, app)
-  draw_pool(edit frame, current.pool)
-  draw_board(edit frame)
-  draw_pile(
-    edit frame,
-    current.board,
-    if app.picked() is some(team) {
-      current.preview(team)
-    } else {
-      preview(current.board, current.bounce)
-    },
-  )
   draw_keys(edit frame, app)
+  draw_scene(edit frame, app)  // This is last, since divers fly over everything else.
 }
 
 fn draw_heading(edit frame: Frame, app: App) {
