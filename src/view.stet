@@ -7,6 +7,7 @@ import ./cards { heaviest_diver, seat_count }
 import ./commentary { describe_choice }
 import ./game { round_count, your_seat }
 import ./scene { draw_scene }
+import ./scoreboard { draw_scores }
 import ./seats { Panel, draw_hand, draw_panel }
 
 const tick = 40ms
@@ -76,7 +77,8 @@ fn draw_game(edit frame: Frame, app: App) {
   )
   draw_messages(edit frame, app)
   draw_keys(edit frame, app)
-  draw_scene(edit frame, app)  // This is last, since divers fly over everything else.
+  draw_scene(edit frame, app)  // This comes after the seats, since divers fly over them.
+  if app.phase is :scores { draw_scores(edit frame, app.game) }
 }
 
 fn draw_heading(edit frame: Frame, app: App) {

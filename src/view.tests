@@ -68,12 +68,27 @@ test "the opponents take their turns as time passes, and your keys wait for your
   expect player.screen.contains("1seen") and player.screen.contains("passed")
 }
 
+test "the scores after a round show the cards that each player had left" {
+  var player = Player()
+  while player.app.phase is not :scores { player.press("\r ") }
+  lines = player.screen.lines()
+  expect lines[4].contains("After round 1")
+  for seat, left_over in player.app.game.round.hand_sizes() {
+    row = lines[7 + seat].split_text("│").list()[1].words().list()
+    expect row.last_items(2) == [if left_over == 0 { "out" } else { "{left_over}" }, "{left_over}"]
+    expect (row[0] == "★") == (left_over == 0)
+  }
+
+  player.press("\r")
+  expect player.screen.contains("Round 2. Pip leads.") and not player.screen.contains("After round")
+}
+
 test "Enter and Space are enough to play a whole game, and n starts another" {
   set_time_limit(120s)
   var player = Player()
   while not player.app.game.is_over() { player.press("\r ") }
   player.press("\r")
-  expect player.app.game.is_over() and player.screen.contains("Round 4 of 4")
+  expect player.app.game.is_over() and player.screen.contains("Final scores")
   player.press("n")
   expect player.screen.contains("Round 1 of 4") and player.screen != Player().screen
 }
