@@ -39,6 +39,9 @@ pub type App {
   pub readonly news: Text = "",
   // Why your last key did nothing.
   pub readonly warning: Text = "",
+  // The game waits while either of these is true.
+  pub is_showing_rules: Bool = false,
+  pub is_asking_to_quit: Bool = false,
 }
 
 pub fn App.new(seed: u64) -> App {

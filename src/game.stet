@@ -44,6 +44,12 @@ pub fn Game.is_round_over(self) -> Bool { @round.stage() is :won(_) }
 
 pub fn Game.is_over(self) -> Bool { @is_round_over() and @round_number() == round_count }
 
+// Whether a card has been played, and there are more to play.
+pub fn Game.is_under_way(self) -> Bool {
+  has_begun = @round_number() > 1 or @round.pool.size() > 0 or not @round.board.is_empty()
+  has_begun and not @is_over()
+}
+
 pub fn Game.make_your_move(edit self, move: Move) {
   require @is_your_turn() and @round.allows(move)
   claim @earlier == old @earlier

@@ -37,6 +37,7 @@ fn run_on_screen(edit app: App) -> ui.Ending {
 fn main() -> u8 {
   options = cli.read<Options>("divers") catch e { return cli.report(e) }
   var app = App.new(options.seed else Random.bytes(8).load_le64(0))
+  app.is_showing_rules = true
   ending = run_on_screen(edit app) catch e {
     return io.report(1, "divers: can't use the terminal: {e}")
   }

@@ -2,6 +2,7 @@
 import sockets { FakeSignals }
 import system { FakeEnv, FakeLog, FakeStdin, FakeStdout }
 import unix { FakeTerminal }
+import extra/tui
 
 with Env = FakeEnv.new(),
   Log = FakeLog.new(),
@@ -17,6 +18,33 @@ test "q quits, and the terminal is put back" {
   Stdin.after(2s, "q")
   expect main() == 0 and Terminal.mode is :normal
   expect Stdout.out.contains("EVER HEAVIER DIVERS")
+}
+
+// What was on the screen just before the terminal was put back.
+fn last_screen() -> Text {
+  var pane = tui.Pane.new(80, 24, 0)
+  _ = pane.push(Stdout.out.cut_bytes("\x1b[?1049l").0)
+  pane.frame(0).text()
+}
+
+test "the rules come first" {
+  run_as_written()
+  Stdin.after(1s, "q")
+  expect main() == 0 and last_screen().contains("Empty your hand first.")
+}
+
+test "--seed chooses the deal" {
+  run_as_written()
+  Env.arguments = ["--seed", "1"]
+  Stdin.after(1s, "\r")
+  Stdin.after(2s, "\r")
+  Stdin.after(30s, "qy")
+  expect main() == 0 and last_screen().contains("Play two Bears")
+}
+
+test "a seed has to be a whole number" {
+  Env.arguments = ["--seed", each("-1", "deep")]
+  expect main() == 2
 }
 
 test "Ctrl-C isn't a success" {

@@ -7,7 +7,7 @@ import ./cards { Seat, seat_count }
 import ./commentary { does }
 import ./game { Game, round_count }
 
-const box = Area { left: 12, top: 4, width: 56, height: 12 }
+const box = Area { left: 12, top: 4, width: 56, height: 11 }
 
 // Such as "Pip wins the game!" or "You and Marge share the lead."
 fn verdict(leaders: [Seat], is_final: Bool) -> Text {

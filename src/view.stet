@@ -3,30 +3,52 @@ import extra/term_ui as ui
 import extra/tui { Frame, Style }
 import ./app { App }
 import ./art { bold, faint, plain, put_before, screen_height, screen_width, seat_style }
-import ./cards { heaviest_diver, seat_count }
+import ./cards { seat_count }
 import ./commentary { describe_choice }
 import ./game { round_count, your_seat }
+import ./rules_page { draw_rules }
 import ./scene { draw_scene }
 import ./scoreboard { draw_scores }
 import ./seats { Panel, draw_hand, draw_panel }
 
 const tick = 40ms
 const message_row = 16
+const alert = Style { color: :red, bold: true }
 
 // This runs again after every key or timer, so it changes the state only inside handlers.
 pub fn show(edit app: App) {
-  ui.canvas((edit frame) => {
-    var picture = Frame.new((screen_width, screen_height))
-    draw_game(edit picture, app)
-    frame.put_frame(
-      max(frame.columns - screen_width, 0) / 2,
-      max(frame.rows - screen_height, 0) / 2,
-      picture,
-    )
+  ui.with_size((columns, rows) => {
+    if columns < screen_width or rows < screen_height {
+      ask_for_room(columns, rows)
+    } else {
+      ui.canvas((edit frame) => draw_centered(edit frame, app))
+      handle_keys(edit app)
+    }
   })
+}
 
-  handle_game_keys(edit app)
+// The game waits, since nobody could see their cards or the preview.
+fn ask_for_room(columns: Size, rows: Size) {
+  ui.text(
+    "The game needs {screen_width}×{screen_height}, and this terminal is {columns}×{rows}. Make it larger, or press q to quit."
+  )
   if ui.is_pressed(:char('q')) { ui.quit() }
+}
+
+fn handle_keys(edit app: App) {
+  if app.is_asking_to_quit {
+    if ui.is_pressed(:char('y')) { ui.quit() }
+    if ui.is_pressed(:char('n')) or ui.is_pressed(:escape) { app.is_asking_to_quit = false }
+    return
+  }
+
+  if ui.is_pressed(:char('q')) {
+    if app.game.is_under_way() { app.is_asking_to_quit = true } else { ui.quit() }
+  }
+
+  if ui.is_pressed(:char('?')) { app.is_showing_rules = not app.is_showing_rules }
+  if not app.is_showing_rules { return handle_game_keys(edit app) }
+  if ui.is_pressed(:enter) or ui.is_pressed(:escape) { app.is_showing_rules = false }
 }
 
 fn handle_game_keys(edit app: App) {
@@ -54,6 +76,17 @@ fn handle_game_keys(edit app: App) {
   if ui.is_pressed(:char('p')) { app.pass() }
 }
 
+fn draw_centered(edit frame: Frame, app: App) {
+  var picture = Frame.new((screen_width, screen_height))
+  if app.is_showing_rules { draw_rules(edit picture) } else { draw_game(edit picture, app) }
+  draw_keys(edit picture, app)
+  frame.put_frame(
+    max(frame.columns - screen_width, 0) / 2,
+    max(frame.rows - screen_height, 0) / 2,
+    picture,
+  )
+}
+
 fn draw_game(edit frame: Frame, app: App) {
   current = app.game.round
   draw_heading(edit frame, app)
@@ -76,7 +109,6 @@ fn draw_game(edit frame: Frame, app: App) {
     app.picked(),
   )
   draw_messages(edit frame, app)
-  draw_keys(edit frame, app)
   draw_scene(edit frame, app)  // This comes after the seats, since divers fly over them.
   if app.phase is :scores { draw_scores(edit frame, app.game) }
 }
@@ -97,14 +129,18 @@ fn draw_messages(edit frame: Frame, app: App) {
   if app.warning.is_empty() {
     frame.put(1, message_row + 1, detail, plain)
   } else {
-    frame.put(1, message_row + 1, app.warning, Style { color: :red, bold: true })
+    frame.put(1, message_row + 1, app.warning, alert)
   }
 }
 
-fn draw_keys(edit frame: Frame, app: App) {
-  keys: List<(Str, Str)> = match app.phase {
+// The keys that work now, and what they do.
+fn key_help(app: App) -> List<(Text, Text)> {
+  if app.is_asking_to_quit { return [("y", "quit"), ("n", "keep playing")] }
+  if app.is_showing_rules { return [("Enter", "play"), ("q", "quit")] }
+
+  keys: List<(Text, Text)> = match app.phase {
     :your_turn(some(_)) => [
-      ("←→ 1-0", "diver"),
+      ("←→ or 1-9,0", "diver"),
       ("↑↓", "team size"),
       ("Enter", "dive"),
       ("p", "pass"),
@@ -115,8 +151,13 @@ fn draw_keys(edit frame: Frame, app: App) {
     else => [("Space", "skip ahead")]
   }
 
-  frame.put(1, screen_height - 1, "", plain)
-  for (key, action) in keys + [("q", "quit")] {
+  keys + [("?", "rules"), ("q", "quit")]
+}
+
+fn draw_keys(edit frame: Frame, app: App) {
+  question = if app.is_asking_to_quit { "Give up this game?   " } else { "" }
+  frame.put(1, screen_height - 1, question, alert)
+  for (key, action) in key_help(app) {
     frame.append(key, bold)
     frame.append(" {action}   ", faint)
   }

@@ -93,4 +93,48 @@ test "Enter and Space are enough to play a whole game, and n starts another" {
   expect player.screen.contains("Round 1 of 4") and player.screen != Player().screen
 }
 
-test "q quits" { expect after("q").session.has_quit() }
+test "q quits at once before the first play, and asks after it" {
+  expect after("q").session.has_quit()
+  expect after("\rq").screen.contains("Give up this game?") and not after("\rq").session.has_quit()
+  expect after("\rqy").session.has_quit()
+  expect after("\rqn").screen == after("\r").screen
+}
+
+test "the rules page has an example, and closing it doesn't play a card" {
+  expect after("?").screen.contains(" hit 6  hit 4") and after("?").screen.contains("↑home  ↓pool")
+  expect after(each("??", "?\r", "?\x1b")).screen == Player().screen
+}
+
+test "the game waits behind the rules and the question about quitting" {
+  var player = after(each("\r?", "\rq"))
+  for _ in 0..50 { player.wait_one_tick() }
+  player.press(" ")
+  expect player.app.phase is :diving(_) and player.app.ticks == 0
+}
+
+test "the game waits on a terminal that's too small, and is centered on a large one" {
+  var player = Player()
+  player.session.resize(each((79, 24), (80, 23)))
+  player.press("")
+  player.press("\r")
+  expect player.screen.contains("The game needs 80×24") and player.app.game.round.board.is_empty()
+
+  player.session.resize((100, 30))
+  player.press("")
+  expect player.screen.lines()[3].starts_with(" ".repeat(11) + "EVER HEAVIER DIVERS")
+}
+
+// A panic in a Session fails the test.
+test "any keys, at any pace, leave a playable team picked" (seed: u64, choices: List<u8>) {
+  set_time_limit(120s)
+  var player = Player(seed)
+  for choice in choices.first_items(150) {
+    events = player.session.active_events()
+    player.session.send_event(events[choice % events.size])
+    player.wait_one_tick()
+    if player.session.has_quit() { break }
+    if player.app.phase is :your_turn(picked) {
+      expect player.app.game.round.allows(if picked is some(team) { :dive(team) } else { :pass })
+    }
+  }
+}

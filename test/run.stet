@@ -28,6 +28,8 @@ fn main() {
   :started(child) = exec.start(program, options) else panic("it didn't start")
   terminal = Exec.stream(child, :input) else panic("it has no terminal")
   var screen = tui.Pane.new(80, 24, 0)
+  wait_for(terminal, edit screen, "Empty your hand first.")
+  terminal.add("\r".bytes)
   wait_for(terminal, edit screen, "on the empty board")
   terminal.add("\r".bytes)
   wait_for(terminal, edit screen, "You play")
@@ -35,7 +37,7 @@ fn main() {
   // The opponents move by themselves, until Enter can be pressed again.
   wait_for(terminal, edit screen, "Pip p")
   wait_for(terminal, edit screen, "Enter")
-  terminal.add("q".bytes)
+  terminal.add("qy".bytes)
 
   // Read to the end, since it can't end while the terminal's buffer is full.
   while tasks.limit_waits(10s, () => terminal.next()) is not none {}
