@@ -1,4 +1,5 @@
 // A Session runs the view with no terminal.
+import random
 import ./helpers { cards_of, team }
 
 const up = "\x1b[A"
@@ -66,6 +67,48 @@ test "the opponents take their turns as time passes, and your keys wait for your
   while player.app.is_animating() { player.wait_one_tick() }
   expect player.screen == after("\r ").screen
   expect player.screen.contains("1seen") and player.screen.contains("passed")
+}
+
+// The arrows above the board, from left to right.
+fn Player.marks(self) -> List<Char> {
+  var found = List<(Int, Char)>()
+  for line in @screen.lines()[4..11] {
+    for column, char in line.char_list() {
+      if char is '↑' | '↓' { found.push((column, char)) }
+    }
+  }
+
+  found.sorted_by(((column, _)) => column).map(((_, char)) => char)
+}
+
+test "the arrows on the screen are what then happens, in that order" {
+  set_time_limit(120s)
+  var player = Player(3), rng = random.new(3), checked = List<Char>()
+  while not player.app.game.is_over() {
+    if player.app.phase is :scores { player.press("\r ") }
+    player.press(right.repeat(rng.below(4)) + up.repeat(rng.below(2)))
+    marks = player.marks()
+    player.press("\r")
+
+    var thrown = List<Char>()
+    while player.app.phase is :diving(_) | :throwing(_) {
+      before = player.app.game.round
+      player.app.tick()
+      now = player.app.game.round
+      if now.board.size == before.board.size { continue }
+
+      lightest = before.board[0]
+      went_home = now.hands[lightest.owner].size() > before.hands[lightest.owner].size()
+      expect now.board == before.board[1..]
+      thrown.push(if went_home { '↑' } else { '↓' })
+    }
+
+    expect thrown == marks
+    checked.extend(marks)
+    player.press(" ")
+  }
+
+  expect checked.has('↑') and checked.has('↓')
 }
 
 test "the scores after a round show the cards that each player had left" {
