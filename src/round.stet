@@ -1,7 +1,6 @@
 // One round, from the deal until someone's hand is empty.
 part sight
 
-import arrays
 import random { Rng }
 import ./bounce {
   Dive, Flight, bounce_from, flights_by_rule, heavier_team_stays, preview, throw, top_weight,
@@ -130,7 +129,9 @@ fn deal_out(deck: Cards, edit hands: Hands, sizes: [Int; seat_count], edit rng: 
   }
 }
 
-pub fn Round.hand_sizes(self) -> [Int; seat_count] { arrays.map(@hands, hand => hand.size()) }
+pub fn Round.hand_sizes(self) -> [Int; seat_count] {
+  [@hands[0].size(), @hands[1].size(), @hands[2].size(), @hands[3].size()]
+}
 
 pub fn Round.stage(self) -> Stage {
   // The next team to be thrown is the first of those that are still due.
