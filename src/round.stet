@@ -146,6 +146,11 @@ pub fn Round.stage(self) -> Stage {
     every seat: Seat { @hands[seat].size() > 0 }
   }
 
+  // The board is cleared just when the turn comes back to its last player.
+  claim if result is :choosing | :sweeping {
+    (result is :sweeping) == (@board.size > 0 and @board[@board.size - 1].owner == @turn)
+  }
+
   if @board.first() is some(lightest) and throw(lightest, @bounce) is some(flight) {
     return :bouncing(flight)
   }
@@ -200,6 +205,11 @@ pub fn Round.make(edit self, move: Move) {
       played = if move is :dive(team) and seat == old @turn { team.count(diver) } else { 0 }
       @remembered[seat].count(diver) == max((old @remembered)[seat].count(diver) - played, 0)
     }
+  }
+
+  // The bounce is the difference in weight from the play before.
+  claim if move is :dive(team) and (old @board).last() is some(previous) {
+    @bounce == team.diver * team.size - previous.team.diver * previous.team.size
   }
 
   // The bounce that's now due is the one that was previewed.
