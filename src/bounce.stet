@@ -43,6 +43,7 @@ pub fn preview(board: [Dive], bounce: Int) -> List<Flight> {
 
   var flights = List<Flight>(), force = bounce
   for at, dive in board {
+    // The flights so far, and those that the rest of the bounce will cause, are the whole bounce.
     invariant flights + flights_by_rule(board[at..], force) == flights_by_rule(board, bounce)
 
     flights.push(throw(dive, force) else return flights)

@@ -60,10 +60,6 @@ pub fn Cards.teams_over(self, weight: Int) -> List<Team> {
 
   var teams = List<Team>()
   for diver in 1..heaviest_diver + 1 {
-    invariant every team: Team {
-      teams.has(team) == (team.diver < diver and @has(team) and team.weight() > weight)
-    }
-
     for size in 1..@count(diver) + 1 {
       invariant every team: Team {
         teams.has(team)

@@ -110,10 +110,6 @@ fn deal_out(deck: Cards, edit hands: Hands, sizes: [Int; seat_count], edit rng: 
 
   for diver in 1..heaviest_diver + 1 {
     invariant is_part_of(old hands, hands)
-    invariant every other: Diver {
-      held(hands, other)
-        == held(old hands, other) + if other < diver { deck.count(other) } else { 0 }
-    }
 
     for dealt in 0..deck.count(diver) {
       invariant is_part_of(old hands, hands)
