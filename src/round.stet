@@ -163,6 +163,7 @@ pub fn Round.preview(self, team: Team) -> List<Flight> {
 }
 
 pub fn Round.allows(self, move: Move) -> Bool {
+  claim if move is :pass { result == (@stage() is :choosing and @board.size > 0) }
   claim if move is :dive(team) {
     result
       == (@stage() is :choosing
