@@ -21,3 +21,15 @@ SPEC.md is a short brief. These are the readings that were chosen, for the owner
 5. My opponents do remember those cards, and never believe that I hold one that I don't.
 6. A round can't get stuck or go on for ever, however many cards fly back.
 7. I score one point for each card left in my hand, and the lowest total wins.
+
+## Other rules
+- You lead the first round, and then Pip, Bruno and Marge each lead one. Play goes in that order.
+- Players with the same lowest total share the win.
+- Cards of one weight can't be told apart. So playing a 7 makes the others forget a 7 that they
+  remembered, even if you hold another.
+- Only playable teams can be picked, and your turn begins with the lightest one picked.
+- The game waits while the rules are showing, while it asks about quitting, and while the terminal
+  is too small. Keys for playing do nothing until it's your turn.
+- q asks first if a game is under way, unless the terminal is too small. Nothing is saved.
+- After `--seed N`, a new game has the deals of seed N + 1.
+- Quitting exits with 0, Ctrl-C with 130, having no terminal with 1, and a wrong option with 2.
