@@ -50,7 +50,7 @@ It needs a UTF-8 terminal of at least 80 by 24.
 - The round ends when a hand is empty after the bounce, so mind your own cards on the board. Each
   card left in a hand is a point, and the lowest total after four rounds wins.
 
-Pip plays on a hunch, Bruno loves to fling your cards back, and Marge thinks hardest.
+Pip rushes in with light divers, Bruno loves to fling your cards back, and Marge thinks hardest.
 
 ## What's proved
 - Every card is always in one hand, on the board or in the pool.

@@ -39,7 +39,7 @@ test "--seed chooses the deal" {
   Stdin.after(1s, "\r")
   Stdin.after(2s, "\r")
   Stdin.after(30s, "qy")
-  expect main() == 0 and last_screen().contains("Play two Bears")
+  expect main() == 0 and last_screen().contains("Nothing in your hand weighs more than 27.")
 }
 
 test "a seed has to be a whole number" {

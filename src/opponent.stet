@@ -4,20 +4,26 @@ import random
 import ./cards { Seat, Team }
 import ./round { Move, Round, Sight }
 
-// More `guesses` make a steadier player. `mischief` is what it would give, in the units of
-// `outcome`, to fling one card back at someone else.
-pub table Opponent | title: Str | guesses: Int | mischief: Int {
-  pip              | "Pip"      | 4            | 0
-  bruno            | "Bruno"    | 20           | 2
-  marge            | "Marge"    | 100          | 0
+// More `guesses` make a steadier player. The other two are tastes, in the units of `outcome`:
+// `mischief` for each card that's flung back at someone else, and `haste` for each unit that a team
+// is lighter than `light_weight`. Without them everyone plays safe, and hardly anything bounces.
+pub table Opponent | title: Str | guesses: Int | mischief: Int | haste: Int {
+  pip              | "Pip"      | 4            | 2             | 2
+  bruno            | "Bruno"    | 20           | 5             | 1
+  marge            | "Marge"    | 100          | 2             | 1
 }
+
+const light_weight = 6
 
 pub fn Opponent.choose(self, sight: Sight, seed: u64) -> Move uses nothing {
   var rng = random.new(seed)
   guesses = List.filled_by(@guesses, _ => sight.imagine(edit rng))
 
   // A player's own moves are the same in every guess.
-  var moves = guesses[0].playable_teams().map(team => Move.dive(team))
+  teams = guesses[0].playable_teams()
+  if teams.first_where(team => wins_at_once(guesses[0], team)) is some(team) { return :dive(team) }
+
+  var moves = teams.map(team => Move.dive(team))
   if guesses[0].allows(:pass) { moves.push(:pass) }
 
   moves.max_by(move => guesses.sum(guess => @value_of(move, guess)))
@@ -28,8 +34,16 @@ fn Opponent.value_of(self, move: Move, guess: Round) -> Int {
   var future = copy guess
   future.make(move)  // allow(slow-guard): the check looks at no more than forty cards.
   finish_quickly(edit future)
-  fun = if move is :dive(team) { @mischief * cards_flung_home(guess, team).at_others } else { 0 }
-  outcome(future, guess.turn) + fun
+  outcome(future, guess.turn) + if move is :dive(team) { @taste_for(team, guess) } else { 0 }
+}
+
+fn Opponent.taste_for(self, team: Team, guess: Round) -> Int {
+  @mischief * cards_flung_home(guess, team).at_others
+    + @haste * max(light_weight - team.weight(), 0)
+}
+
+fn wins_at_once(guess: Round, team: Team) -> Bool {
+  team.size == guess.hands[guess.turn].size() and cards_flung_home(guess, team).at_self == 0
 }
 
 // How many fewer cards this seat is left with than each of the others, added up.

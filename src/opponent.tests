@@ -1,9 +1,10 @@
 import ./cards { seat_count }
 
-// Returns the cards that each seat was left with, over many rounds. An empty seat always plays the
-// lightest team that it can.
-fn cards_left(seats: [Opponent?; seat_count], rounds: Int) -> [Int; seat_count] {
-  var rng = random.new(7), totals = [0; seat_count]
+data Tally { cards_left: [Int; seat_count] = [0; seat_count], flights_home: Int = 0 }
+
+// An empty seat always plays the lightest team that it can.
+fn play_rounds(seats: [Opponent?; seat_count], rounds: Int) -> Tally {
+  var rng = random.new(7), tally = Tally {}
   for number in 0..rounds {
     var current = Round.deal(number % seat_count, edit rng)
     loop {
@@ -12,16 +13,19 @@ fn cards_left(seats: [Opponent?; seat_count], rounds: Int) -> [Int; seat_count] 
           some(opponent) => opponent.choose(current.sight(), rng.next())
           none => lightest_move(current)
         })
-        :bouncing(_) => current.throw_next()
+        :bouncing(flight) => {
+          if flight.landing is :home { tally.flights_home += 1 }
+          current.throw_next()
+        }
         :sweeping => current.sweep()
         :won(_) => break
       }
     }
 
-    for seat, hand in current.hands { totals[seat] += hand.size() }
+    for seat, hand in current.hands { tally.cards_left[seat] += hand.size() }
   }
 
-  totals
+  tally
 }
 
 fn lightest_move(current: Round) -> Move {
@@ -31,7 +35,12 @@ fn lightest_move(current: Round) -> Move {
 // `Round.make` also panics at a move that isn't allowed.
 test "each opponent does far better than players who always play their lightest team" {
   set_time_limit(120s)
-  totals = cards_left([each(Opponent.all), none, none, none], 24)
+  totals = play_rounds([each(Opponent.all), none, none, none], 24).cards_left
   expect totals[1..].all(total => totals[0] < total)
   expect 3 * totals[0] < totals[1..].sum() * 3 / 4
+}
+
+test "the opponents are bold enough that several teams fly home in a round" {
+  set_time_limit(120s)
+  expect play_rounds([none, :pip, :bruno, :marge], 12).flights_home >= 4 * 12
 }

@@ -136,3 +136,8 @@ test "an opponent leads just heavily enough to shut out a last card that it reme
   move = each(Opponent.bruno, Opponent.marge).choose(round.sight(), each(0, 1, 2))
   expect move == :dive(team(last_card))
 }
+
+test "an opponent who can go out does, however much it likes to lead a light diver" {
+  round = round_with([[2, 2], [1], [1], [1]])
+  expect each(Opponent.all).choose(round.sight(), 0) == :dive(team(2, 2))
+}

@@ -58,7 +58,7 @@ test "a key that can't be obeyed says why" {
   expect after("3").screen.contains("You have no Otters.") and after("3").app.picked() == team(2)
   expect after("p").screen.contains("The board is empty, so you have to play.")
   expect not after("p5").screen.contains("have to play")
-  expect after("\r 2").screen.contains("You have too few Ducks to outweigh 10.")
+  expect after("\r 2").screen.contains("You have too few Ducks to outweigh 27.")
 }
 
 test "the opponents take their turns as time passes, and your keys wait for yours" {
@@ -66,7 +66,7 @@ test "the opponents take their turns as time passes, and your keys wait for your
   expect player.app.game.round.board.size == 1 and player.app.game.round.turn == 1
   while player.app.is_animating() { player.wait_one_tick() }
   expect player.screen == after("\r ").screen
-  expect player.screen.contains("1seen") and player.screen.contains("passed")
+  expect player.screen.contains("1seen") and player.screen.contains("9+9+9")
 }
 
 // The arrows above the board, from left to right.
