@@ -2,7 +2,7 @@
 import random { Rng }
 import ./cards { Seat, seat_count }
 import ./opponent { Opponent }
-import ./round { Move, Round }
+import ./round { Move, Round, look_alike }
 
 // Everyone leads once.
 pub const round_count = seat_count
@@ -27,9 +27,12 @@ pub type Game {
   hunches: Rng,
 }
   claim @earlier.size < round_count
+  // Nothing that you hold or do can be passed on through those numbers.
+  claim every method except [make_opponent_move] { identical(@hunches, old @hunches) }
 
 pub fn Game.new(seed: u64) -> Game {
   claim result.earlier.is_empty()
+  claim identical(result.hunches, random.stream(seed, 1))
 
   var dealer = random.stream(seed, 0)
   first = Round.deal(your_seat, edit dealer)
@@ -73,6 +76,17 @@ pub fn Game.make_opponent_move(edit self) -> Move {
   // allow(slow-guard): this referees the opponents, and looks at no more than forty cards.
   @round.make(move)
   move
+}
+
+// However the hidden cards lie, and whatever will be dealt next, an opponent makes the same move
+// and is left with the same random numbers. Only the prover uses this.
+pub fn hidden_cards_change_no_move(edit a: Game, edit b: Game) -> ProofOnly<Bool> {
+  proved require look_alike(a.round, b.round, a.round.turn) and identical(a.hunches, b.hunches)
+  claim result
+
+  move_in_a = a.make_opponent_move()
+  move_in_b = b.make_opponent_move()
+  proof_only(move_in_a == move_in_b and identical(a.hunches, b.hunches))
 }
 
 pub fn Game.throw_next(edit self) {

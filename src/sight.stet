@@ -35,6 +35,18 @@ pub fn Round.sight(self) -> Sight {
   }
 }
 
+// Whether the rounds differ only in how the cards that this seat can't see are shared among the
+// other hands.
+pub spec fn look_alike(a: Round, b: Round, viewer: Seat) -> Bool {
+  a.turn == b.turn
+    and a.board == b.board
+    and a.bounce == b.bounce
+    and a.pool == b.pool
+    and a.remembered == b.remembered
+    and a.hands[viewer] == b.hands[viewer]
+    and every seat: Seat { a.hands[seat].size() == b.hands[seat].size() }
+}
+
 // However the hidden cards are shared among the other hands, a player's sight is the same.
 pub proof fn hidden_cards_are_unseen(a: Round, b: Round) {
   require a.turn == b.turn and a.hands[a.turn] == b.hands[b.turn]
