@@ -27,6 +27,13 @@ fn Player.wait_one_tick(edit self) {
   @press("")
 }
 
+// The whole screen, drawn without a Session, which is quicker.
+pub fn screenshot(app: App) -> Frame {
+  var frame = Frame.new((80, 24))
+  draw_centered(edit frame, app)
+  frame
+}
+
 fn after(keys: Str) -> Player {
   var player = Player()
   player.press(keys)

@@ -1,0 +1,84 @@
+// Reads a screen back as a player would, from its characters and colors alone.
+import extra/tui { Frame, Style }
+import ./cards { Cards, Seat, Team }
+
+// Some characters in one style, with no space among them.
+data Word { text: Text, column: Int, row: Int, style: Style }
+
+pub type Screen { lines: List<List<Char>>, words: List<Word> }
+
+pub fn Screen.new(frame: Frame) -> Screen {
+  var words = List<Word>()
+  for row, runs in frame.runs() {
+    var column = 0
+    for run in runs {
+      var start = column
+      for text in run.text.split(' ') {
+        if not text.is_empty() {
+          words.push(Word { text, column: start, row, style: run.style })
+        }
+
+        start += text.char_count() + 1
+      }
+
+      column += run.text.char_count()
+    }
+  }
+
+  words.sort_by(word => word.column)
+  Screen { lines: frame.text().lines().map(line => line.pad_end(80).char_list()), words }
+}
+
+fn Screen.text_at(self, row: Int, left: Int, width: Int) -> Text {
+  @lines[row][left..left + width].map(char => "{char}").join("")
+}
+
+// The whole numbers in a text, from left to right.
+fn numbers_in(text: Str) -> List<Int> { text.words().filter_map(word => word.to_int()) }
+
+// Pip, Bruno and Marge each have a third of rows 1 to 3.
+fn Screen.panel_line(self, seat: Seat, row: Int) -> Text { @text_at(row, 27 * (seat - 1) + 1, 24) }
+
+pub fn Screen.face_up(self, seat: Seat) -> Cards {
+  var found = Cards {}
+  for diver in numbers_in(@panel_line(seat, 2)) { found.add(Team { diver, size: 1 }) }
+  found
+}
+
+pub fn Screen.face_down(self, seat: Seat) -> Int { @panel_line(seat, 2).count("▒") }
+
+// The number in "3 cards".
+pub fn Screen.hand_size(self, seat: Seat) -> Int {
+  numbers_in(if seat == 0 { @text_at(0, 50, 30) } else { @panel_line(seat, 3) })[0]
+}
+
+// Your hand and the pool have eight columns for each diver.
+fn Screen.cards_in_row(self, row: Int, count: fn(Str) -> Int) -> Cards {
+  var found = Cards {}
+  for at in 0..10 { found.counts[at] = count(@text_at(row, 8 * at, 8)) }
+  found
+}
+
+pub fn Screen.your_hand(self) -> Cards {
+  @cards_in_row(21, text => text.count("○") + text.count("●"))
+}
+
+// Your cards that are marked like "2seen".
+pub fn Screen.seen(self) -> Cards {
+  @cards_in_row(22, text => [1, 2, 3, 4].first_where(n => text.contains("{n}seen")) else 0)
+}
+
+pub fn Screen.pool(self) -> Cards { @cards_in_row(15, text => text.count("●")) }
+
+// Each diver on the board from left to right, and the seat whose color it wears.
+pub fn Screen.divers_on_board(self) -> List<(Int, Int)> { @divers_between(0, 63) }
+
+// The divers beside the board, who are waiting to jump.
+pub fn Screen.divers_waiting(self) -> List<(Int, Int)> { @divers_between(63, 80) }
+
+fn Screen.divers_between(self, left: Int, end: Int) -> List<(Int, Int)> {
+  colors: List<tui.Color> = [:green, :magenta, :red, :cyan]
+  @words
+    .filter(word => word.style.reverse and 4 <= word.row <= 10 and left <= word.column < end)
+    .map(word => (numbers_in(word.text)[0], colors.find(word.style.color) else panic("no owner")))
+}

@@ -1,0 +1,65 @@
+// Plays whole games, reads the screen back at each step, and compares it with the round.
+import random
+import ./app { App }
+import ./bounce { Dive }
+import ./reader { Screen }
+import ./view { screenshot }
+
+// A game has a few hundred moments, and takes most of a second to play and draw.
+const seeds: List<u64> = [1, 2, 3, 4, 5, 6, 7, 8]
+
+// The app as each phase of a game begins. You play at random, but lean toward light divers, which
+// builds taller piles.
+fn moments_of_game(seed: u64) -> List<App> {
+  var app = App.new(seed), rng = random.new(seed), moments = List<App>()
+  loop {
+    if app.picked() is not none {
+      for _ in 0..min(rng.below(4), rng.below(4)) { app.pick_beside(1) }
+      app.resize_team(rng.below(2))
+    }
+
+    moments.push(app)
+    match app.phase {
+      :scores if app.game.is_over() => return moments
+      :scores => app.deal_again()
+      :your_turn(_) => if rng.below(6) == 0 { app.pass() } else { app.confirm() }
+      else => {
+        app.tick()
+        while app.ticks > 0 { app.tick() }
+      }
+    }
+  }
+}
+
+// The screen with nobody in the air, where they could cover something. A team that's thrown or
+// swept hasn't left the board yet, and one that's played has landed on it.
+fn screen_at_rest(take app: App) -> Screen {
+  while app.phase is :diving(_) and app.progress() < 0.9 { app.tick() }
+  Screen(screenshot(app))
+}
+
+fn divers_of(dives: [Dive]) -> List<(Int, Int)> {
+  dives.flat_map(dive => List.filled(dive.team.size, (Int(dive.team.diver), Int(dive.owner))))
+}
+
+test "the cards on the screen are those of the round" {
+  set_time_limit(120s)
+  for app in moments_of_game(each(seeds)) {
+    screen = screen_at_rest(app)
+    real = app.game.round
+    expect screen.your_hand() == real.hands[0] and screen.pool() == real.pool
+    for seat, hand in real.hands { expect screen.hand_size(seat) == hand.size() }
+
+    // Only the cards that flew back are face up, or are marked as seen.
+    expect screen.seen() == real.remembered[0]
+    for seat in 1..4 {
+      expect screen.face_up(seat) == real.remembered[seat]
+      expect screen.face_down(seat) == real.hands[seat].size() - real.remembered[seat].size()
+    }
+
+    if app.phase is :scores { continue }  // The scores cover the board.
+    expect screen.divers_on_board() == divers_of(real.board)
+    expect screen.divers_waiting()
+      == if app.picked() is some(team) { divers_of([Dive { owner: 0, team }]) } else { [] }
+  }
+}
