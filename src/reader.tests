@@ -1,9 +1,12 @@
 // Reads a screen back as a player would, from its characters and colors alone.
 import extra/tui { Frame, Style }
+import ./bounce { Landing }
 import ./cards { Cards, Seat, Team }
 
 // Some characters in one style, with no space among them.
 data Word { text: Text, column: Int, row: Int, style: Style }
+
+fn Word.middle(self) -> Int { @column + @text.char_count() / 2 }
 
 pub type Screen { lines: List<List<Char>>, words: List<Word> }
 
@@ -81,4 +84,27 @@ fn Screen.divers_between(self, left: Int, end: Int) -> List<(Int, Int)> {
   @words
     .filter(word => word.style.reverse and 4 <= word.row <= 10 and left <= word.column < end)
     .map(word => (numbers_in(word.text)[0], colors.find(word.style.color) else panic("no owner")))
+}
+
+// Each arrow from left to right, with the weight that's written under its team.
+pub fn Screen.arrows(self) -> List<(Int, Landing)> {
+  @words
+    .filter(word => word.row <= 10 and (word.text.starts_with("↑") or word.text.starts_with("↓")))
+    .map(arrow => {
+      weight = @words.first_where(word => word.row == 12 and word.middle() == arrow.middle())
+        else panic("an arrow has no team below it")
+      (numbers_in(weight.text)[0], if arrow.text.starts_with("↑") { Landing.home } else { :pool })
+    })
+}
+
+// The number in each "hit 6", from left to right. A crowded board has no room for them.
+pub fn Screen.hits(self) -> List<Int> {
+  @words.filter(word => word.row == 6 and word.style.dim).filter_map(word => word.text.to_int())
+}
+
+// The weight and the owner that are written under each team, from left to right.
+pub fn Screen.labels(self) -> List<(Int, Text)> {
+  owners = @text_at(13, 2, 61).words().map(word => Text(word))
+  weights = numbers_in(@text_at(12, 2, 61))
+  List.filled_by(weights.size, at => (weights[at], owners[at]))
 }

@@ -1,12 +1,15 @@
 // Plays whole games, reads the screen back at each step, and compares it with the round.
 import random
 import ./app { App }
-import ./bounce { Dive }
+import ./bounce { Dive, Landing }
 import ./reader { Screen }
+import ./springboard { spots }
 import ./view { screenshot }
 
 // A game has a few hundred moments, and takes most of a second to play and draw.
 const seeds: List<u64> = [1, 2, 3, 4, 5, 6, 7, 8]
+
+const names: List<Text> = ["You", "Pip", "Bruno", "Marge"]
 
 // The app as each phase of a game begins. You play at random, but lean toward light divers, which
 // builds taller piles.
@@ -62,4 +65,45 @@ test "the cards on the screen are those of the round" {
     expect screen.divers_waiting()
       == if app.picked() is some(team) { divers_of([Dive { owner: 0, team }]) } else { [] }
   }
+}
+
+data Throw { weight: Int, force: Int, landing: Landing }
+
+// Plays any team that's picked, lets the bounce finish, and watches where the cards go.
+fn throws_to_come(app: App) -> List<Throw> {
+  var future = copy app.game.round, throws = List<Throw>()
+  if app.picked() is some(team) { future.make(:dive(team)) }
+  while future.stage() is :bouncing(_) {
+    before = future
+    future.throw_next()
+    throws.push(Throw {
+      weight: before.board[0].team.weight(),
+      force: before.bounce,
+      landing: if future.pool == before.pool { :home } else { :pool },
+    })
+  }
+
+  throws
+}
+
+test "the arrows are the throws to come, before a play, after it and all through its bounce" {
+  set_time_limit(120s)
+  var landings = Set<Landing>()
+  for app in moments_of_game(each(seeds)) {
+    if app.phase is :scores | :sweeping { continue }
+    screen = screen_at_rest(app)
+
+    // A team that's taking off has lost its arrow and its label.
+    leaving = Int(app.phase is :throwing(_))
+    throws = throws_to_come(app)[leaving..]
+    expect screen.arrows() == throws.map(throw => (throw.weight, throw.landing))
+    landings.extend(throws.map(throw => throw.landing))
+
+    board = app.game.round.board
+    if spots(board).any(spot => spot.is_tower) { continue }  // See springboard.tests.
+    expect screen.hits() == throws.map(throw => throw.force)
+    expect screen.labels() == board[leaving..].map(dive => (dive.team.weight(), names[dive.owner]))
+  }
+
+  expect landings.size == 2
 }

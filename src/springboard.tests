@@ -1,5 +1,7 @@
 import ./bounce { preview }
+import ./cards { Team }
 import ./helpers { cards_of, team }
+import ./reader { Screen }
 
 fn picture(board: [Dive], bounce: Int) -> List<Text> {
   var frame = Frame.new((80, 24))
@@ -49,4 +51,25 @@ test "up to twenty teams fit on the board without overlapping" {
   }
 
   expect picture(board, 0)[..4].all(line => line.is_empty())
+}
+
+// Seventeen teams, each heavier than the last.
+fn tall_pile() -> List<Dive> {
+  var teams = List<Team>()
+  for diver in 1..=10 { teams.extend([team(diver), team(diver, 3)]) }
+  teams.sort_by(each_team => each_team.weight())
+  teams.dedup_by(each_team => each_team.weight())
+  List.filled_by(teams.size, at => Dive { owner: at % 4, team: teams[at] })
+}
+
+test "a crowded board still shows every diver, and puts each arrow over its own team" {
+  board = tall_pile().last_items(each(1..=17))
+  flights = preview(board, 39)
+  var frame = Frame.new((80, 24))
+  draw_pile(edit frame, board, flights)
+  screen = Screen(frame)
+  expect screen.arrows() == flights.map(flight => (flight.dive.team.weight(), flight.landing))
+  expect screen.labels().map(label => label.0) == board.map(dive => dive.team.weight())
+  expect screen.divers_on_board()
+    == board.flat_map(dive => List.filled(dive.team.size, (Int(dive.team.diver), Int(dive.owner))))
 }
