@@ -108,3 +108,11 @@ pub fn Screen.labels(self) -> List<(Int, Text)> {
   weights = numbers_in(@text_at(12, 2, 61))
   List.filled_by(weights.size, at => (weights[at], owners[at]))
 }
+
+pub fn Screen.has_splash(self) -> Bool { @text_at(13, 0, 80).contains("\\|/") }
+
+// The seats that have a diver's legs dangling over their cards.
+pub fn Screen.seats_landed_on(self) -> List<Int> {
+  lines = [@text_at(21, 0, 80), @panel_line(1, 3), @panel_line(2, 3), @panel_line(3, 3)]
+  [0, 1, 2, 3].filter(seat => lines[seat].contains("| |"))
+}

@@ -34,11 +34,16 @@ fn moments_of_game(seed: u64) -> List<App> {
   }
 }
 
+// The screen once this share of the current animation has been shown.
+fn screen_at(take app: App, progress: F64) -> Screen {
+  while app.progress() < progress { app.tick() }
+  Screen(screenshot(app))
+}
+
 // The screen with nobody in the air, where they could cover something. A team that's thrown or
 // swept hasn't left the board yet, and one that's played has landed on it.
-fn screen_at_rest(take app: App) -> Screen {
-  while app.phase is :diving(_) and app.progress() < 0.9 { app.tick() }
-  Screen(screenshot(app))
+fn screen_at_rest(app: App) -> Screen {
+  screen_at(app, if app.phase is :diving(_) { 0.9 } else { 0.0 })
 }
 
 fn divers_of(dives: [Dive]) -> List<(Int, Int)> {
@@ -106,4 +111,21 @@ test "the arrows are the throws to come, before a play, after it and all through
   }
 
   expect landings.size == 2
+}
+
+test "the team in the air is the one that was played, or lands where its cards then go" {
+  set_time_limit(120s)
+  for app in moments_of_game(each(seeds)) {
+    board = app.game.round.board
+    if app.phase is :diving(_) {
+      just_before_landing = screen_at(app, 0.65)
+      expect just_before_landing.divers_on_board() == divers_of(board)
+    } else if app.phase is :throwing(_) {
+      landed = screen_at(app, 0.9)
+      goes_home = throws_to_come(app)[0].landing is :home
+      expect landed.divers_on_board() == divers_of(board[1..])
+      expect landed.has_splash() == not goes_home
+      expect landed.seats_landed_on() == if goes_home { [Int(board[0].owner)] } else { [] }
+    }
+  }
 }
