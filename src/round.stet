@@ -45,6 +45,10 @@ spec fn held(hands: Hands, diver: Diver) -> Int {
   hands[0].count(diver) + hands[1].count(diver) + hands[2].count(diver) + hands[3].count(diver)
 }
 
+spec fn cards_held(hands: Hands) -> Int {
+  hands[0].size() + hands[1].size() + hands[2].size() + hands[3].size()
+}
+
 spec fn on_board(board: [Dive], diver: Diver) -> Int { board.sum(dive => dive.team.count(diver)) }
 
 spec fn is_part_of(part: Hands, whole: Hands) -> Bool {
@@ -92,6 +96,8 @@ pub proof fn there_is_always_a_move(round: Round) {
 
 pub fn Round.deal(leader: Seat, edit rng: Rng) -> Round {
   claim result.remembered.all(cards => cards == Cards {})
+  claim every seat: Seat { result.hands[seat].size() == 10 }
+  claim result.turn == leader and result.board.is_empty()
 
   var hands: Hands = [Cards {}; seat_count]
   deal_out(Cards.full_deck(), edit hands, [hand_size; seat_count], edit rng)
@@ -100,19 +106,36 @@ pub fn Round.deal(leader: Seat, edit rng: Rng) -> Round {
 
 // Deals out all of these cards at random, so that each hand grows to the given size.
 fn deal_out(deck: Cards, edit hands: Hands, sizes: [Int; seat_count], edit rng: Rng) {
+  proved require every seat: Seat { hands[seat].size() <= sizes[seat] }
+  proved require sizes.sum() == cards_held(hands) + deck.size()
   claim every diver: Diver {
     held(hands, diver) == held(old hands, diver) + deck.count(diver)
   }
 
+  claim every seat: Seat { hands[seat].size() == sizes[seat] }
+
   var gaps = List<Seat>()
-  for seat in 0..seat_count { gaps.grow_by(sizes[seat] - hands[seat].size(), seat) }
+  for seat in 0..seat_count {
+    invariant gaps.size == sizes[..seat].sum() - hands[..seat].sum(hand => hand.size())
+    invariant every other: Seat {
+      gaps.count(gap => gap == other)
+        == if other < seat { sizes[other] - hands[other].size() } else { 0 }
+    }
+
+    gaps.grow_by(sizes[seat] - hands[seat].size(), seat)
+  }
+
   rng.shuffle(edit gaps)
 
   for diver in 1..heaviest_diver + 1 {
     invariant is_part_of(old hands, hands)
+    invariant fills(gaps, hands, sizes)
+    invariant gaps.size == deck.counts[diver - 1..].sum()
 
     for dealt in 0..deck.count(diver) {
       invariant is_part_of(old hands, hands)
+      invariant fills(gaps, hands, sizes)
+      invariant gaps.size == deck.counts[diver - 1..].sum() - dealt
       invariant every other: Diver {
         held(hands, other)
           == held(old hands, other)
@@ -122,6 +145,13 @@ fn deal_out(deck: Cards, edit hands: Hands, sizes: [Int; seat_count], edit rng: 
       seat = gaps.pop() else panic("the hands have room for every card that's dealt")
       hands[seat].add(Team { diver, size: 1 })
     }
+  }
+}
+
+// Whether a card for each of these gaps would bring every hand to its size.
+spec fn fills(gaps: [Seat], hands: Hands, sizes: [Int; seat_count]) -> Bool {
+  every seat: Seat {
+    hands[seat].size() + gaps.count(gap => gap == seat) == sizes[seat]
   }
 }
 

@@ -15,7 +15,25 @@ pub type Sight {
     held(@known, diver) + on_board(@board, diver) + @pool.count(diver) <= copies_of_each
   }
   claim is_part_of(@remembered, @known)
+  claim every seat: Seat { seat == @seat or @known[seat] == @remembered[seat] }
   claim is_ever_heavier(@board)
+  // The other hands have just enough room for the cards that this player can't place.
+  claim every seat: Seat { @known[seat].size() <= @hand_sizes[seat] }
+  claim @known[@seat].size() == @hand_sizes[@seat]
+  claim @hand_sizes.sum() + cards_on(@board) + @pool.size() == 40
+
+spec fn cards_on(board: [Dive]) -> Int {
+  on_board(board, 1)
+    + on_board(board, 2)
+    + on_board(board, 3)
+    + on_board(board, 4)
+    + on_board(board, 5)
+    + on_board(board, 6)
+    + on_board(board, 7)
+    + on_board(board, 8)
+    + on_board(board, 9)
+    + on_board(board, 10)
+}
 
 pub fn Round.sight(self) -> Sight {
   claim result.seat == @turn
@@ -83,7 +101,17 @@ pub fn Sight.imagine(self, edit rng: Rng) -> Round {
   // Every guess puts the remembered cards where they are.
   claim is_part_of(@known, result.hands)
 
+  // It agrees with everything else that this player can see.
+  claim result.sight() == self
+
   var hands = @known
   deal_out(@unseen(), edit hands, @hand_sizes, edit rng)
+  proof same_size_part_is_whole(@known[@seat], hands[@seat])
   Round { hands, remembered: @remembered, board: @board, pool: @pool, turn: @seat }
+}
+
+proof fn same_size_part_is_whole(part: Cards, whole: Cards) {
+  require every diver: Diver { part.count(diver) <= whole.count(diver) }
+  require part.size() == whole.size()
+  claim part == whole
 }
