@@ -30,6 +30,8 @@ pub fn throw(dive: Dive, force: Int) -> Flight? {
 // The rule of the bounce, for claims. Each team that's thrown uses up its own weight, and the first
 // that's too heavy stops the rest.
 pub spec fn flights_by_rule(board: [Dive], bounce: Int) -> [Flight] {
+  claim result.size <= max(bounce, 0)
+
   lightest = board.first() else return []
   weight = lightest.team.diver * lightest.team.size
   if bounce < weight { return [] }

@@ -65,6 +65,10 @@ pub fn Game.make_opponent_move(edit self) -> Move {
   require @round.stage() is :choosing and not @is_your_turn()
   claim @earlier == old @earlier
 
+  // An opponent always comes up with a move, and the rules allow it.
+  claim never panics
+  claim terminates
+
   // An opponent is shown its own sight, and nobody else's.
   claim before Opponent.choose(_, sight, _) {
     sight == (old @round).sight() and sight.seat != your_seat

@@ -35,7 +35,25 @@ spec fn cards_on(board: [Dive]) -> Int {
     + on_board(board, 10)
 }
 
+// Whether it looks as if this player has to move.
+pub spec fn Sight.is_choosing(self) -> Bool {
+  (every seat: Seat { @hand_sizes[seat] > 0 })
+    and not (@board.last() is some(top) and top.owner == @seat)
+}
+
+// Whether this player can tell that the move is allowed.
+pub spec fn Sight.allows(self, move: Move) -> Bool {
+  match move {
+    :dive(team) => @known[@seat].has(team) and team.weight() > top_weight(@board)
+    :pass => not @board.is_empty()
+  }
+}
+
 pub fn Round.sight(self) -> Sight {
+  claim if @stage() is :choosing {
+    result.is_choosing() and every move: Move { result.allows(move) == @allows(move) }
+  }
+
   claim result.seat == @turn
   claim every seat: Seat {
     result.known[seat] == if seat == @turn { @hands[seat] } else { @remembered[seat] }
@@ -103,6 +121,7 @@ pub fn Sight.imagine(self, edit rng: Rng) -> Round {
 
   // It agrees with everything else that this player can see.
   claim result.sight() == self
+  claim if @is_choosing() { result.stage() is :choosing }
 
   var hands = @known
   deal_out(@unseen(), edit hands, @hand_sizes, edit rng)
