@@ -27,6 +27,11 @@ pub type Game {
   hunches: Rng,
 }
   claim @earlier.size < round_count
+  claim every scores in @earlier {
+    every seat: Seat { 0 <= scores[seat] <= 40 }
+  }
+  // Scores that are written down stay as they are.
+  claim every method except [start_next_round] { @earlier == old @earlier }
   // Nothing that you hold or do can be passed on through those numbers.
   claim every method except [make_opponent_move] { identical(@hunches, old @hunches) }
 
@@ -45,7 +50,11 @@ pub fn Game.is_your_turn(self) -> Bool { @round.stage() is :choosing and @round.
 
 pub fn Game.is_round_over(self) -> Bool { @round.stage() is :won(_) }
 
-pub fn Game.is_over(self) -> Bool { @is_round_over() and @round_number() == round_count }
+pub fn Game.is_over(self) -> Bool {
+  claim result == (@score_sheet().size == 4)
+
+  @is_round_over() and @round_number() == round_count
+}
 
 // Whether a card has been played, and there are more to play.
 pub fn Game.is_under_way(self) -> Bool {
@@ -55,7 +64,6 @@ pub fn Game.is_under_way(self) -> Bool {
 
 pub fn Game.make_your_move(edit self, move: Move) {
   require @is_your_turn() and @round.allows(move)
-  claim @earlier == old @earlier
 
   @round.make(move)
 }
@@ -63,7 +71,6 @@ pub fn Game.make_your_move(edit self, move: Move) {
 // Asks the opponent whose turn it is for a move, and makes it.
 pub fn Game.make_opponent_move(edit self) -> Move {
   require @round.stage() is :choosing and not @is_your_turn()
-  claim @earlier == old @earlier
 
   // An opponent always comes up with a move, and the rules allow it.
   claim never panics
@@ -107,7 +114,8 @@ pub fn Game.sweep(edit self) {
 
 pub fn Game.start_next_round(edit self) {
   require @is_round_over() and not @is_over()
-  claim @score_sheet()[..@earlier.size] == (old self).score_sheet()
+  claim @score_sheet() == (old self).score_sheet()
+  claim @round_number() == (old self).round_number() + 1 and @round.turn == @round_number() - 1
 
   @earlier = @score_sheet()
   @round = Round.deal(@earlier.size, edit @dealer)
@@ -117,6 +125,10 @@ pub fn Game.start_next_round(edit self) {
 pub fn Game.score_sheet(self) -> List<Scores> {
   claim result.size == @earlier.size + Int(@is_round_over())
   claim result[..@earlier.size] == @earlier
+  claim every scores in result {
+    every seat: Seat { 0 <= scores[seat] <= 40 }
+  }
+
   claim if @is_round_over() {
     every seat: Seat {
       result[@earlier.size][seat] == @round.hands[seat].counts.sum()
@@ -126,7 +138,14 @@ pub fn Game.score_sheet(self) -> List<Scores> {
   if @is_round_over() { @earlier + [@round.hand_sizes()] } else { @earlier }
 }
 
-pub fn Game.total(self, seat: Seat) -> Int { @score_sheet().sum(scores => scores[seat]) }
+pub fn Game.total(self, seat: Seat) -> Int {
+  claim never panics
+  claim result
+    == @earlier.sum(scores => scores[seat])
+      + if @round.stage() is :won(_) { @round.hands[seat].counts.sum() } else { 0 }
+
+  @score_sheet().sum(scores => scores[seat])
+}
 
 // The seats with the lowest total, who share the win if there are several.
 pub fn Game.leaders(self) -> List<Seat> {

@@ -55,6 +55,19 @@ pub fn Screen.hand_size(self, seat: Seat) -> Int {
   numbers_in(if seat == 0 { @text_at(0, 50, 30) } else { @panel_line(seat, 3) })[0]
 }
 
+// The number in "3 points".
+pub fn Screen.points(self, seat: Seat) -> Int {
+  if seat == 0 { numbers_in(@text_at(0, 50, 30))[1] } else { numbers_in(@panel_line(seat, 1))[0] }
+}
+
+// The words in this seat's row of the scores.
+pub fn Screen.score_row(self, seat: Seat) -> List<Text> {
+  @text_at(7 + seat, 13, 54).words().map(word => Text(word))
+}
+
+// The line under the scores that says who's ahead.
+pub fn Screen.verdict(self) -> Text { @text_at(12, 13, 54).trim() }
+
 // Your hand and the pool have eight columns for each diver.
 fn Screen.cards_in_row(self, row: Int, count: fn(Str) -> Int) -> Cards {
   var found = Cards {}

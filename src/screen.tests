@@ -129,3 +129,34 @@ test "the team in the air is the one that was played, or lands where its cards t
     }
   }
 }
+
+test "everyone's points are the cards that they've been left with, and the lowest total wins" {
+  set_time_limit(120s)
+  var left_over = List.filled(4, List<Int>())  // for each seat, after each round
+  for app in moments_of_game(each(seeds)) {
+    if app.game.is_round_over() and left_over[0].size < app.game.round_number() {
+      for seat, hand in app.game.round.hands { left_over[seat].push(hand.size()) }
+    }
+
+    screen = screen_at_rest(app)
+    totals = left_over.map(scores => scores.sum())
+    for seat in 0..4 { expect screen.points(seat) == totals[seat] }
+    if app.phase is not :scores { continue }
+
+    for seat in 0..4 {
+      is_lowest = totals[seat] == totals.min()
+      var row: List<Text> = if is_lowest { ["★", names[seat]] } else { [names[seat]] }
+      for score in left_over[seat] {
+        row.push(if score == 0 { "out" } else { "{score}" })
+      }
+
+      row.push("{totals[seat]}")
+      expect screen.score_row(seat) == row
+      expect screen.verdict().contains(names[seat]) == is_lowest
+    }
+
+    expect screen.verdict().contains(" win") == (left_over[0].size == 4)
+  }
+
+  expect left_over[0].size == 4
+}
