@@ -55,6 +55,11 @@ pub fn preview(board: [Dive], bounce: Int) -> List<Flight> {
   flights
 }
 
+// Whether any of these flights puts cards back in this seat's hand.
+pub fn comes_back_to(seat: Seat, flights: [Flight]) -> Bool {
+  flights.any(flight => flight.landing is :home and flight.dive.owner == seat)
+}
+
 // A team that outweighs the bounce isn't thrown, so a preview can leave out the team that's played.
 pub proof fn heavier_team_stays(board: [Dive], top: Dive, bounce: Int) {
   require bounce < top.team.weight()

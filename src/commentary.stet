@@ -1,6 +1,6 @@
 // Says in words what a play would do, and what's happening.
 import ./art { animal, screen_width, seat_name, team_label }
-import ./bounce { Dive, Flight, bounce_from, preview, top_weight }
+import ./bounce { Dive, Flight, bounce_from, comes_back_to, preview, top_weight }
 import ./cards { Cards, Seat, Team }
 import ./game { your_seat }
 
@@ -58,10 +58,9 @@ pub fn describe_choice(board: [Dive], hand: Cards, picked: Team?) -> (Text, Text
   headline = "Play {weigh_in(board, team)}"
   if hand.size() > team.size { return (headline, describe_flights(board, flights)) }
 
-  comes_back = flights.any(flight => flight.landing is :home and flight.dive.owner == your_seat)
   (
     headline,
-    if comes_back {
+    if comes_back_to(your_seat, flights) {
       "You won't be out, since it flings your own cards back to you."
     } else {
       "That empties your hand, and wins the round!"

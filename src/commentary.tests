@@ -19,6 +19,20 @@ test "a last play says whether it really wins" {
   expect describe_choice(pile, cards_of([7]), team(7)).1.contains("won't be out")
 }
 
+test "a last play still wins if it only flings other people's cards home" {
+  others_first = [Dive { owner: 1, team: team(2) }, Dive { owner: 0, team: team(3) }]
+
+  // Pip's 2 goes home each time. Your 3 stays, then goes into the pool, and then comes back.
+  expect describe_choice(others_first, cards_of([7]), team(7)).1.contains("wins the round")
+  expect describe_choice(others_first, cards_of([9]), team(9)).1.contains("wins the round")
+  expect describe_choice(others_first, cards_of([6, 6]), team(6, 2)).1.contains("won't be out")
+}
+
+test "a play that leaves a card in your hand promises nothing" {
+  expect describe_choice(pile, cards_of([6, each(1, 6)]), team(6)).1
+    == "It throws your 2 into the pool."
+}
+
 test "a bounce that's too long for one line is summed up" {
   tall_pile = List.filled_by(7, at => Dive { owner: 3, team: team(at + 2) })
   expect describe_choice(tall_pile, cards_of([1, 7, 7, 7, 7]), team(7, 4)).1

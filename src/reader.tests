@@ -129,3 +129,6 @@ pub fn Screen.seats_landed_on(self) -> List<Int> {
   lines = [@text_at(21, 0, 80), @panel_line(1, 3), @panel_line(2, 3), @panel_line(3, 3)]
   [0, 1, 2, 3].filter(seat => lines[seat].contains("| |"))
 }
+
+// The two lines between the pool and your hand.
+pub fn Screen.message(self) -> Text { "{@text_at(16, 0, 80).trim()} {@text_at(17, 0, 80).trim()}" }

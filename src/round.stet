@@ -3,7 +3,8 @@ part sight
 
 import random { Rng }
 import ./bounce {
-  Dive, Flight, bounce_from, flights_by_rule, heavier_team_stays, preview, throw, top_weight,
+  Dive, Flight, bounce_from, comes_back_to, flights_by_rule, heavier_team_stays, preview, throw,
+  top_weight,
 }
 import ./cards {
   Cards, Diver, Seat, Team, copies_of_each, hand_size, heaviest_diver, next_seat, seat_count,
@@ -279,6 +280,28 @@ pub fn Round.throw_next(edit self) {
     }
     :pool => @pool.add(team)
   }
+}
+
+// Playing all that's left in a hand wins the round, just when the preview shows nothing coming back
+// to it. Only the prover uses this.
+pub fn last_play_wins_as_previewed(edit round: Round, team: Team) -> Bool {
+  require round.allows(:dive(team)) and round.hands[round.turn].size() == team.size
+  claim result
+
+  player = round.turn
+  is_promised = not comes_back_to(player, round.preview(team))
+  round.make(:dive(team))
+  while round.stage() is :bouncing(_) {
+    invariant every seat: Seat { seat == player or round.hands[seat].size() > 0 }
+    invariant is_promised
+      == (round.hands[player].size() == 0 and every flight in round.flights_due() {
+        flight.landing is :pool or flight.dive.owner != player
+      })
+
+    round.throw_next()
+  }
+
+  is_promised == (round.stage() == :won(player))
 }
 
 // Tips the whole board into the pool.

@@ -2,6 +2,7 @@
 import random
 import ./app { App }
 import ./bounce { Dive, Landing }
+import ./cards { Team }
 import ./reader { Screen }
 import ./springboard { spots }
 import ./view { screenshot }
@@ -72,7 +73,7 @@ test "the cards on the screen are those of the round" {
   }
 }
 
-data Throw { weight: Int, force: Int, landing: Landing }
+data Throw { dive: Dive, force: Int, landing: Landing }
 
 // Plays any team that's picked, lets the bounce finish, and watches where the cards go.
 fn throws_to_come(app: App) -> List<Throw> {
@@ -82,7 +83,7 @@ fn throws_to_come(app: App) -> List<Throw> {
     before = future
     future.throw_next()
     throws.push(Throw {
-      weight: before.board[0].team.weight(),
+      dive: before.board[0],
       force: before.bounce,
       landing: if future.pool == before.pool { :home } else { :pool },
     })
@@ -101,7 +102,7 @@ test "the arrows are the throws to come, before a play, after it and all through
     // A team that's taking off has lost its arrow and its label.
     leaving = Int(app.phase is :throwing(_))
     throws = throws_to_come(app)[leaving..]
-    expect screen.arrows() == throws.map(throw => (throw.weight, throw.landing))
+    expect screen.arrows() == throws.map(throw => (throw.dive.team.weight(), throw.landing))
     landings.extend(throws.map(throw => throw.landing))
 
     board = app.game.round.board
@@ -159,4 +160,51 @@ test "everyone's points are the cards that they've been left with, and the lowes
   }
 
   expect left_over[0].size == 4
+}
+
+// Such as "Pip's 4+4 home".
+fn in_words(throw: Throw) -> Text {
+  Dive { owner, team } = throw.dive
+  whose = if owner == 0 { "your" } else { "{names[owner]}'s" }
+  where_to = if throw.landing is :home { "home" } else { "into the pool" }
+  "{whose} {"{team.diver}+".repeat(team.size).trim_suffix("+")} {where_to}"
+}
+
+fn picking(take app: App, team: Team) -> App {
+  for _ in 0..4 {
+    app.pick_diver(team.diver)
+    if app.picked() == team { return app }
+  }
+
+  panic("the team can't be picked")
+}
+
+test "the words about each team that you could pick are what it would then do" {
+  set_time_limit(120s)
+  var wins = 0
+  for seed in seeds {
+    for moment in moments_of_game(seed).filter(app => app.picked() is not none) {
+      for team in moment.playable_teams() {
+        app = picking(moment, team)
+        message = screen_at_rest(app).message()
+        throws = throws_to_come(app)
+        is_last = app.game.round.hands[0].size() == team.size
+        is_out =
+          is_last and not throws.any(throw => throw.dive.owner == 0 and throw.landing is :home)
+        wins += Int(is_out)
+
+        expect message.contains("weighing {team.diver * team.size}")
+        expect message.contains("wins the round") == is_out
+        expect message.contains("won't be out") == (is_last and not is_out)
+        if is_last { continue }
+        expect message.contains("It throws") == not throws.is_empty()
+
+        // A list that's too long for the line is summed up, which commentary.tests covers.
+        if throws.is_empty() or message.contains("as marked above") { continue }
+        expect message.ends_with("It throws {throws.map(in_words).join(", then ")}.")
+      }
+    }
+  }
+
+  expect wins > 0
 }
