@@ -5,7 +5,7 @@ import ./bounce { Dive, Flight, top_weight }
 import ./cards { Diver, Seat, Team, seat_count }
 import ./commentary { describe_flight, describe_play, does }
 import ./game { Game, your_seat }
-import ./round { Move }
+import ./round { Move, there_is_always_a_move }
 
 // What the screen is showing. A flight or a sweep changes the round when its animation ends, so
 // the cards are counted in their new place as they land.
@@ -43,8 +43,36 @@ pub type App {
   pub is_showing_rules: Bool = false,
   pub is_asking_to_quit: Bool = false,
 }
+  // A new app is in step with its round, and nothing that another module does can put it out.
+  claim every pub method {
+    if is_in_step(old @phase, old @game) { is_in_step(@phase, @game) }
+  }
+  // Picking a team changes nothing in the game.
+  claim every pub method except [tick, skip_ahead, confirm, pass, deal_again] {
+    identical(@game, old @game)
+  }
+
+// Whether the phase is the right one for the round. It never waits for a key that can't move the
+// game on, and never shows a throw other than the one that's due.
+spec fn is_in_step(phase: Phase, played: Game) -> Bool {
+  current = played.round
+  match phase {
+    :your_turn(some(team)) => played.is_your_turn() and current.allows(:dive(team))
+    :your_turn(none) => played.is_your_turn()
+      and current.allows(:pass)
+      and every team: Team { not current.allows(:dive(team)) }
+    :thinking => current.stage() is :choosing and current.turn != your_seat
+    :diving(dive) => current.board.last() == dive
+    :throwing(flight) => current.stage() == :bouncing(flight)
+    :sweeping => current.stage() is :sweeping
+    :cheering(seat) => current.stage() == :won(seat)
+    :scores => current.stage() is :won(_)
+  }
+}
 
 pub fn App.new(seed: u64) -> App {
+  claim is_in_step(result.phase, result.game)
+
   var app = App { seed, game: Game.new(seed) }
   app.follow_round()
   app
@@ -54,6 +82,9 @@ fn App.begin(edit self, phase: Phase) { (@phase, @ticks, @warning) = (phase, 0, 
 
 // Begins the phase for whatever the round has to do next.
 fn App.follow_round(edit self) {
+  claim is_in_step(@phase, @game) and @phase is not :diving(_) and identical(@game, old @game)
+
+  proof if @game.is_your_turn() { there_is_always_a_move(@game.round) }
   match @game.round.stage() {
     :choosing if @game.is_your_turn() =>
       @begin(:your_turn(@playable_teams().min_by(team => team.weight())))
@@ -104,11 +135,30 @@ pub fn App.tick(edit self) {
 
 // Runs the game on until it needs a key.
 pub fn App.skip_ahead(edit self) {
-  while @is_animating() { @finish_phase() }
+  claim terminates
+
+  while @is_animating() {
+    invariant if is_in_step(old @phase, old @game) { is_in_step(@phase, @game) }
+    decreases @steps_left()
+
+    @finish_phase()
+  }
+}
+
+// Finishing an animation takes the round a step on, or else leads to a phase that does.
+spec fn App.steps_left(self) -> Int {
+  3 * @game.round.steps_left() + match @phase {
+    :diving(_) => 2
+    :scores => 0
+    else => 1
+  }
 }
 
 // allow(slow-guard): checking a step looks at no more than forty cards.
 fn App.finish_phase(edit self) {
+  claim if is_in_step(old @phase, old @game) { is_in_step(@phase, @game) }
+  claim if (old self).is_animating() { @steps_left() < (old self).steps_left() }
+
   match @phase {
     :your_turn(_) | :scores => {}
     :thinking => {
@@ -176,6 +226,16 @@ pub fn App.resize_team(edit self, change: Int) {
 
 // Plays the team that's picked, or passes if there's none.
 pub fn App.confirm(edit self) {
+  // On your turn, this always moves the round on.
+  claim if old @phase is :your_turn(_) { @game.round.steps_left() < (old @game.round).steps_left() }
+
+  // The team that's played is the one that was picked, and its bounce is the one that was
+  // previewed.
+  claim if (old self).picked() is some(team) {
+    @game.round.board == old @game.round.board + [Dive { owner: your_seat, team }]
+      and @game.round.flights_due() == (old @game.round).preview(team)
+  }
+
   :your_turn(picked) = @phase else return
   @make(if picked is some(team) { :dive(team) } else { :pass })
 }
@@ -208,4 +268,16 @@ pub fn App.deal_again(edit self) {
   @last_moves = [none; seat_count]
   @news = "Round {@game.round_number()}. {does(@game.round.turn, "lead", "leads")}."
   @follow_round()
+}
+
+// From anywhere, the game can run on until it needs a key, and then take that key. Only the prover
+// uses this.
+pub fn never_gets_stuck(edit app: App) {
+  proved require is_in_step(app.phase, app.game)
+  claim never panics
+  claim terminates
+
+  app.skip_ahead()
+  app.confirm()
+  app.deal_again()
 }
