@@ -1,5 +1,6 @@
 // A Session runs the view with no terminal.
 import random
+import ./cards { Team }
 import ./helpers { cards_of, team }
 
 const up = "\x1b[A"
@@ -66,6 +67,48 @@ test "a key that can't be obeyed says why" {
   expect after("p").screen.contains("The board is empty, so you have to play.")
   expect not after("p5").screen.contains("have to play")
   expect after("\r 2").screen.contains("You have too few Ducks to outweigh 27.")
+}
+
+// The teams that are picked along the way, as each of these keys is pressed in turn.
+fn Player.picks(edit self, keys: [Text]) -> Set<Team> {
+  var picked = Set<Team>()
+  for key in keys {
+    @press(key)
+    if @app.picked() is some(found) { picked.add(found) }
+  }
+
+  picked
+}
+
+test "on each turn, the digits reach just the teams that are allowed, and so do the arrows" {
+  set_time_limit(120s)
+  var digits = List<Text>(), arrows = List<Text>()
+  for digit in "1234567890".chars {
+    digits.grow_by(4, "{digit}")
+    arrows.extend([down, down, down, up, up, up, right])
+  }
+
+  var player = Player(126)
+  expect player.app.game.round.hands[your_seat].counts.has(4)
+  while not player.app.game.is_over() {
+    if player.app.phase is :scores { player.press("\r ") }
+    allowed = Set.of(player.app.game.round.playable_teams())
+    expect player.picks(arrows) == allowed and player.picks(digits) == allowed
+    player.press("\r ")
+  }
+}
+
+test "p passes, even with a team picked" {
+  var player = Player()
+  while player.app.picked() is none or player.app.game.round.board.is_empty() {
+    player.press("\r ")
+  }
+
+  before = player.app.game.round
+  player.press("p")
+  now = player.app.game.round
+  expect now.turn == 1 and now.hands == before.hands and now.board == before.board
+  expect player.screen.contains("You pass.")
 }
 
 test "the opponents take their turns as time passes, and your keys wait for yours" {
@@ -172,6 +215,14 @@ test "the game waits on a terminal that's too small, and is centered on a large 
   player.session.resize((100, 30))
   player.press("")
   expect player.screen.lines()[3].starts_with(" ".repeat(11) + "EVER HEAVIER DIVERS")
+}
+
+test "q doesn't ask first on a terminal that's too small" {
+  var player = after("\r")
+  player.session.resize((40, 10))
+  player.press("")
+  player.press("q")
+  expect player.session.has_quit()
 }
 
 // A panic in a Session fails the test.
