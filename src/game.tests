@@ -1,3 +1,10 @@
+import ./round { reshuffle_round }
+
+// The same game as far as you can tell, with other hidden cards and other deals to come.
+pub fn reshuffle_game(game: Game, edit rng: Rng) -> Game {
+  Game { ..game, round: reshuffle_round(game.round, edit rng), dealer: random.new(rng.next()) }
+}
+
 // You play your lightest team whenever you can.
 fn Game.finish_round(edit self) {
   loop {

@@ -21,6 +21,26 @@ fn Round.play_out(edit self, moves: [Move]) {
   }
 }
 
+// The same round as far as seat 0 can tell, with the cards that it can't see dealt again.
+pub fn reshuffle_round(round: Round, edit rng: Rng) -> Round {
+  var hidden = List<Diver>(), hands = round.remembered
+  hands[0] = round.hands[0]
+  for seat in 1..seat_count {
+    for diver in 1..=heaviest_diver {
+      hidden.grow_by(round.hands[seat].count(diver) - hands[seat].count(diver), diver)
+    }
+  }
+
+  rng.shuffle(edit hidden)
+  for seat in 1..seat_count {
+    while hands[seat].size() < round.hands[seat].size() {
+      hands[seat].add(team(hidden.pop() else never))
+    }
+  }
+
+  Round { ..round, hands }
+}
+
 test "a deal gives everyone ten cards" (seed: u64, leader: Seat) {
   var rng = random.new(seed)
   round = Round.deal(leader, edit rng)

@@ -1,6 +1,6 @@
 // Plays whole games, reads the screen back at each step, and compares it with the round.
 import random
-import ./app { App }
+import ./app { App, reshuffle }
 import ./bounce { Dive, Landing }
 import ./cards { Team }
 import ./reader { Screen }
@@ -71,6 +71,25 @@ test "the cards on the screen are those of the round" {
     expect screen.divers_waiting()
       == if app.picked() is some(team) { divers_of([Dive { owner: 0, team }]) } else { [] }
   }
+}
+
+test "no character or color on the screen depends on your opponents' hidden cards" {
+  set_time_limit(120s)
+  var rng = random.new(1), changed = 0
+  moments = moments_of_game(each(seeds))
+  for moment in moments {
+    var app = copy moment
+    if app.is_animating() {
+      progress = 0.9 * rng.float()
+      while app.progress() < progress { app.tick() }
+    }
+
+    other = reshuffle(app, edit rng)
+    expect screenshot(other).runs() == screenshot(app).runs()
+    changed += Int(other.game.round.hands != app.game.round.hands)
+  }
+
+  expect changed > moments.size / 2
 }
 
 data Throw { dive: Dive, force: Int, landing: Landing }

@@ -1,0 +1,7 @@
+import random { Rng }
+import ./game { reshuffle_game }
+
+// The same moment of the same game as far as you can tell, with other hidden cards.
+pub fn reshuffle(app: App, edit rng: Rng) -> App {
+  App { ..app, game: reshuffle_game(app.game, edit rng) }
+}
