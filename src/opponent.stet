@@ -55,7 +55,7 @@ fn imagine_deals(sight: Sight, count: Size, seed: u64) -> List<Round> {
 fn Opponent.value_of(self, move: Move, guess: Round) -> Int {
   proved require guess.allows(move)
   claim never panics
-  claim -1000 < result < 1000
+  claim -1000 < result < 1000  // This is only so that a sum of them can't overflow.
 
   var future = copy guess
   future.make(move)  // allow(slow-guard): the check looks at no more than forty cards.
@@ -118,12 +118,12 @@ data Flung { at_self: Int = 0, at_others: Int = 0 }
 
 fn cards_flung_home(guess: Round, team: Team) -> Flung {
   claim never panics
+
+  // These loose bounds are only so that the scores that use them can't overflow.
   claim 0 <= result.at_self <= 160 and 0 <= result.at_others <= 160
 
   var flung = Flung {}
-  for at, flight in guess.preview(team) {
-    invariant 0 <= flung.at_self <= 4 * at and 0 <= flung.at_others <= 4 * at
-
+  for flight in guess.preview(team) {
     if flight.landing is :pool { continue }
     edit count = if flight.dive.owner == guess.turn { flung.at_self } else { flung.at_others }
     count += flight.dive.team.size
