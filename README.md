@@ -53,20 +53,38 @@ It needs a UTF-8 terminal of at least 80 by 24.
 Pip rushes in with light divers, Bruno loves to fling your cards back, and Marge thinks hardest.
 
 ## What's proved
-- Every card is always in one hand, on the board or in the pool.
+The proofs stop at the keyboard and the screen. What a key calls, and all that's drawn or said, is
+only tested.
+- Everyone is dealt ten cards, and every card is always in one hand, on the board or in the pool.
 - A team may be played exactly when it's in that player's hand and outweighs everything on the
   board. Anyone may pass, unless the board is empty.
+- Only a team that's allowed is ever picked, and none is picked only if none is allowed. Picking
+  changes nothing in the game, and confirming plays the team that's picked.
 - The bounce throws teams from lightest to heaviest by the rule above, and they're just the ones in
-  the preview, with the same landings. Drawing the preview is only tested.
-- What an opponent is shown is the same however the hidden cards are shared among the other hands.
+  the preview, with the same landings. Playing your last cards wins exactly when the preview sends
+  none back to you.
+- An opponent makes the same move however the hidden cards are shared among the other hands, and
+  whatever will be dealt next. Its random numbers are the same too. They come from the same seed as
+  the deals but from another stream, and it's assumed that one stream says nothing about the other.
 - A card is remembered from when it flies home until one like it is played from that hand, and
   nobody is remembered to hold a card that they don't. Every deal that an opponent imagines has
-  those cards in the right hands.
-- There's always a move to make, and every round ends.
-- A round's score is the number of cards left in hand, and the lowest totals win. Adding the rounds
-  up is only tested.
+  those cards in the right hands, and fits everything else that it can see.
+- There's always a move to make, an opponent always finds one that's allowed, and every round ends.
+  From any point, skipping ahead reaches your turn or the scores, and the game can go on from there.
+- A round's score is the number of cards left in hand, and never changes afterward. A total is the
+  sum of those scores, the game is over after four rounds, and the lowest totals win.
 
 ## What's only tested, or checked as it runs
-Each move, yours or an opponent's, is checked against the rules as it's made. Tests cover the
-fairness of the deal, how well the opponents play, the screen, the animations and the keys. Whole
-rounds are also compared with a plain model that follows each card.
+Each move is also checked against the rules as it's made.
+
+Eight whole games are played, and at each step the screen is read back and compared with the round:
+- Your hand, the board and the pool show the right cards. Your opponents' remembered cards are face
+  up, and no character or color changes if their other cards are dealt again.
+- The arrows show the throws that then happen, before a play, after it and during its bounce. A
+  thrown team is seen to land where its cards go.
+- The words about each team that you could pick are true, including whether it wins the round.
+- Everyone's points, the table of scores and the winners match the cards that were left.
+
+Other tests cover the keys, which have to reach every play that's allowed, the animations, the
+fairness of the deal and how well the opponents play. Whole rounds are also compared with a plain
+model that follows each card.
