@@ -136,6 +136,7 @@ pub fn App.tick(edit self) {
 // Runs the game on until it needs a key.
 pub fn App.skip_ahead(edit self) {
   claim terminates
+  claim @phase is :your_turn(_) | :scores
 
   while @is_animating() {
     invariant if is_in_step(old @phase, old @game) { is_in_step(@phase, @game) }
@@ -258,6 +259,8 @@ fn App.make(edit self, move: Move) {
 // Goes on from the scores to the next round, or after the last one to a new game.
 // allow(slow-guard): checking a step looks at no more than forty cards.
 pub fn App.deal_again(edit self) {
+  claim if old @phase is :scores { @game.round.stage() is :choosing }
+
   if @phase is not :scores { return }
   if @game.is_over() {
     self = App.new(@seed +% 1)

@@ -32,7 +32,7 @@ pub type Game {
   }
   // Scores that are written down stay as they are.
   claim every method except [start_next_round] { @earlier == old @earlier }
-  // Nothing that you hold or do can be passed on through those numbers.
+  // Only an opponent's move draws on the hunches, so nothing else can leave a hint in them.
   claim every method except [make_opponent_move] { identical(@hunches, old @hunches) }
 
 pub fn Game.new(seed: u64) -> Game {
