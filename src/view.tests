@@ -69,6 +69,10 @@ test "a key that can't be obeyed says why" {
   expect after("\r 2").screen.contains("You have too few Ducks to outweigh 27.")
 }
 
+test "passing isn't offered to the player who has to lead" {
+  expect not Player().screen.contains("p pass")
+}
+
 // The teams that are picked along the way, as each of these keys is pressed in turn.
 fn Player.picks(edit self, keys: [Text]) -> Set<Team> {
   var picked = Set<Team>()
