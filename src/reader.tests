@@ -132,3 +132,8 @@ pub fn Screen.seats_landed_on(self) -> List<Int> {
 
 // The two lines between the pool and your hand.
 pub fn Screen.message(self) -> Text { "{@text_at(16, 0, 80).trim()} {@text_at(17, 0, 80).trim()}" }
+
+// What the bottom line says that the keys do, such as "pass" for "p pass".
+pub fn Screen.actions_offered(self) -> List<Text> {
+  @words.filter(word => word.row == 23 and word.style.dim).map(word => word.text)
+}

@@ -92,6 +92,17 @@ test "no character or color on the screen depends on your opponents' hidden card
   expect changed > moments.size / 2
 }
 
+test "the line of keys offers just the moves that you may make" {
+  set_time_limit(120s)
+  for app in moments_of_game(each(seeds)) {
+    offered = screen_at_rest(app).actions_offered()
+    is_waiting_for_you = app.phase is :your_turn(_)
+    real = app.game.round
+    expect offered.has("pass") == (is_waiting_for_you and real.allows(:pass))
+    expect offered.has("dive") == (is_waiting_for_you and not real.playable_teams().is_empty())
+  }
+}
+
 data Throw { dive: Dive, force: Int, landing: Landing }
 
 // Plays any team that's picked, lets the bounce finish, and watches where the cards go.
