@@ -138,13 +138,14 @@ fn key_help(app: App) -> List<(Text, Text)> {
   if app.is_asking_to_quit { return [("y", "quit"), ("n", "keep playing")] }
   if app.is_showing_rules { return [("Enter", "play"), ("q", "quit")] }
 
+  diving_keys: List<(Text, Text)> = [
+    ("←→ or 1-9,0", "diver"),
+    ("↑↓", "team size"),
+    ("Enter", "dive"),
+  ]
   keys: List<(Text, Text)> = match app.phase {
-    :your_turn(some(_)) => [
-      ("←→ or 1-9,0", "diver"),
-      ("↑↓", "team size"),
-      ("Enter", "dive"),
-      ("p", "pass"),
-    ]
+    :your_turn(some(_)) if app.game.round.allows(:pass) => diving_keys + [("p", "pass")]
+    :your_turn(some(_)) => diving_keys
     :your_turn(none) => [("Enter", "pass")]
     :scores if app.game.is_over() => [("n", "new game")]
     :scores => [("Enter", "next round")]
