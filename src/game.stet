@@ -1,6 +1,7 @@
 // A whole game: several rounds, their scores, and who sits where.
 import random { Rng }
-import ./cards { Seat, seat_count }
+import ./bounce { Dive }
+import ./cards { Seat, next_seat, seat_count }
 import ./opponent { Opponent }
 import ./round { Move, Round, look_alike }
 
@@ -37,6 +38,7 @@ pub type Game {
 
 pub fn Game.new(seed: u64) -> Game {
   claim result.earlier.is_empty()
+  claim every seat: Seat { result.round.hands[seat].size() == 10 }
   claim identical(result.hunches, random.stream(seed, 1))
 
   var dealer = random.stream(seed, 0)
@@ -62,8 +64,18 @@ pub fn Game.is_under_way(self) -> Bool {
   has_begun and not @is_over()
 }
 
+// Whether this move has been made, and nothing else has happened yet.
+pub spec fn is_after_move(before: Round, after: Round, move: Move) -> Bool {
+  after.turn == next_seat(before.turn) and after.pool == before.pool and match move {
+    :dive(team) => after.board == before.board + [Dive { owner: before.turn, team }]
+      and after.flights_due() == before.preview(team)
+    :pass => after.board == before.board and after.hands == before.hands
+  }
+}
+
 pub fn Game.make_your_move(edit self, move: Move) {
   require @is_your_turn() and @round.allows(move)
+  claim is_after_move(old @round, @round, move)
 
   @round.make(move)
 }
@@ -75,6 +87,9 @@ pub fn Game.make_opponent_move(edit self) -> Move {
   // An opponent always comes up with a move, and the rules allow it.
   claim never panics
   claim terminates
+
+  // The move that's reported is the one that was made.
+  claim is_after_move(old @round, @round, result)
 
   // An opponent is shown its own sight, and nobody else's.
   claim before Opponent.choose(_, sight, _) {
@@ -103,11 +118,18 @@ pub fn hidden_cards_change_no_move(edit a: Game, edit b: Game) -> ProofOnly<Bool
 pub fn Game.throw_next(edit self) {
   require @round.stage() is :bouncing(_)
 
+  // Just one team is thrown, so each can be shown in its turn.
+  claim @round.board == (old @round.board)[1..]
+  claim @round.flights_due() == (old @round).flights_due()[1..] and @round.turn == old @round.turn
+
   @round.throw_next()
 }
 
 pub fn Game.sweep(edit self) {
   require @round.stage() is :sweeping
+  claim @round.board.is_empty()
+    and @round.hands == old @round.hands
+    and @round.turn == old @round.turn
 
   @round.sweep()
 }
@@ -116,6 +138,7 @@ pub fn Game.start_next_round(edit self) {
   require @is_round_over() and not @is_over()
   claim @score_sheet() == (old self).score_sheet()
   claim @round_number() == (old self).round_number() + 1 and @round.turn == @round_number() - 1
+  claim every seat: Seat { @round.hands[seat].size() == 10 }
 
   @earlier = @score_sheet()
   @round = Round.deal(@earlier.size, edit @dealer)
