@@ -4,7 +4,7 @@ import ./art { animal }
 import ./bounce { Dive, Flight, top_weight }
 import ./cards { Diver, Seat, Team, seat_count }
 import ./commentary { describe_flight, describe_play, does }
-import ./game { Game, your_seat }
+import ./game { Game, is_after_move, your_seat }
 import ./round { Move, there_is_always_a_move }
 
 // What the screen is showing. A flight or a sweep changes the round when its animation ends, so
@@ -128,6 +128,9 @@ pub fn App.progress(self) -> F64 {
 }
 
 pub fn App.tick(edit self) {
+  // However long you wait, nothing is played or passed for you.
+  claim never uses Game.make_your_move
+
   total = length(@phase) else return
   @ticks += 1
   if @ticks >= total { @finish_phase() }
@@ -137,6 +140,7 @@ pub fn App.tick(edit self) {
 pub fn App.skip_ahead(edit self) {
   claim terminates
   claim @phase is :your_turn(_) | :scores
+  claim never uses Game.make_your_move
 
   while @is_animating() {
     invariant if is_in_step(old @phase, old @game) { is_in_step(@phase, @game) }
@@ -237,11 +241,21 @@ pub fn App.confirm(edit self) {
       and @game.round.flights_due() == (old @game.round).preview(team)
   }
 
+  claim if old @phase is :your_turn(none) { is_after_move(old @game.round, @game.round, :pass) }
+  claim if old @phase is not :your_turn(_) { identical(@game, old @game) }
+
   :your_turn(picked) = @phase else return
   @make(if picked is some(team) { :dive(team) } else { :pass })
 }
 
 pub fn App.pass(edit self) {
+  // This passes whenever you may, and never costs you a card.
+  claim if old @phase is :your_turn(_) and (old @game.round).allows(:pass) {
+    is_after_move(old @game.round, @game.round, :pass)
+  } else {
+    identical(@game, old @game)
+  }
+
   if @phase is not :your_turn(_) { return }
   if @game.round.allows(:pass) {
     @make(:pass)
