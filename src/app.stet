@@ -51,6 +51,13 @@ pub type App {
   claim every pub method except [tick, skip_ahead, confirm, pass, deal_again] {
     identical(@game, old @game)
   }
+  // Only dealing again leaves a round, and a round that's over stays as it ended.
+  claim every pub method except [deal_again] {
+    @game.earlier == old @game.earlier
+      and if is_in_step(old @phase, old @game) and (old @game).is_round_over() {
+        identical(@game, old @game)
+      }
+  }
 
 // Whether the phase is the right one for the round. It never waits for a key that can't move the
 // game on, and never shows a throw other than the one that's due.
@@ -273,7 +280,14 @@ fn App.make(edit self, move: Move) {
 // Goes on from the scores to the next round, or after the last one to a new game.
 // allow(slow-guard): checking a step looks at no more than forty cards.
 pub fn App.deal_again(edit self) {
-  claim if old @phase is :scores { @game.round.stage() is :choosing }
+  claim if old @phase is :scores {
+    @game.round.stage() is :choosing
+  } else {
+    identical(@game, old @game)
+  }
+
+  // No score is lost until all four rounds have been played.
+  claim if (old @game).score_sheet().size < 4 { @game.score_sheet() == (old @game).score_sheet() }
 
   if @phase is not :scores { return }
   if @game.is_over() {
