@@ -64,8 +64,8 @@ only tested.
   the preview, with the same landings. Playing your last cards wins exactly when the preview sends
   none back to you.
 - An opponent makes the same move however the hidden cards are shared among the other hands, and
-  whatever will be dealt next. Its random numbers are the same too. They come from the same seed as
-  the deals but from another stream, and it's assumed that one stream says nothing about the other.
+  whatever will be dealt next. Its random numbers are the same too, and owe nothing to the seed of
+  the deals.
 - A card is remembered from when it flies home until one like it is played from that hand, and
   nobody is remembered to hold a card that they don't. Every deal that an opponent imagines has
   those cards in the right hands, and fits everything else that it can see.

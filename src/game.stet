@@ -39,11 +39,13 @@ pub type Game {
 pub fn Game.new(seed: u64) -> Game {
   claim result.earlier.is_empty()
   claim every seat: Seat { result.round.hands[seat].size() == 10 }
-  claim identical(result.hunches, random.stream(seed, 1))
+
+  // Every game begins with the same hunches, so they can't give away the seed of its deals.
+  claim identical(result.hunches, random.stream(1, 1))
 
   var dealer = random.stream(seed, 0)
   first = Round.deal(your_seat, edit dealer)
-  Game { round: first, dealer, hunches: random.stream(seed, 1) }
+  Game { round: first, dealer, hunches: random.stream(1, 1) }
 }
 
 pub fn Game.round_number(self) -> Int { @earlier.size + 1 }
