@@ -1,4 +1,6 @@
-import ./round { reshuffle_round }
+import ./cards { Diver }
+import ./helpers { team }
+import ./round { Hands, reshuffle_round }
 
 // The same game as far as you can tell, with other hidden cards and other deals to come.
 pub fn reshuffle_game(game: Game, edit rng: Rng) -> Game {
@@ -46,4 +48,25 @@ test "the lowest total leads, and a tie is shared" {
 test "a seed gives the same deal each time, and another seed gives another" {
   expect Game.new(5).round.hands == Game.new(5).round.hands
   expect Game.new(5).round.hands != Game.new(6).round.hands
+}
+
+// The hands that are dealt in each round, if you lead this diver first.
+fn deals_of(seed: u64, first_diver: Diver) -> List<Hands> {
+  var game = Game.new(seed), deals = List<Hands>()
+  deals.push(game.round.hands)
+  game.make_your_move(:dive(team(first_diver)))
+  while deals.size < round_count {
+    game.finish_round()
+    game.start_next_round()
+    deals.push(game.round.hands)
+  }
+
+  deals
+}
+
+test "each round has a new deal, and a seed gives the same four however they're played" {
+  set_time_limit(120s)
+  deals = deals_of(1, first_diver: 2)
+  expect deals.all(deal => deals.count(other => other == deal) == 1)
+  expect deals_of(1, first_diver: 10) == deals
 }

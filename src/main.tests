@@ -1,4 +1,5 @@
 // These tests run the real main on a fake terminal. Time is simulated, so waiting takes no time.
+import clock { FakeRandom }
 import sockets { FakeSignals }
 import system { FakeEnv, FakeLog, FakeStdin, FakeStdout }
 import unix { FakeTerminal }
@@ -40,6 +41,22 @@ test "--seed chooses the deal" {
   Stdin.after(2s, "\r")
   Stdin.after(30s, "qy")
   expect main() == 0 and last_screen().contains("Nothing in your hand weighs more than 27.")
+}
+
+// The screen at your first turn, when the system's random numbers come from this seed.
+fn first_screen(luck: u64) -> Text {
+  with Random = FakeRandom { seed: luck }, Stdout, Console = FakeStdout.new() {
+    Stdin.after(1s, "\r")
+    Stdin.after(2s, "q")
+    expect main() == 0
+    last_screen()
+  }
+}
+
+test "without --seed, each run has its own deal" {
+  run_as_written()
+  expect first_screen(luck: 1) != first_screen(luck: 2)
+  expect first_screen(luck: 1) == first_screen(luck: 1)
 }
 
 test "a seed has to be a whole number" {
