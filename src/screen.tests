@@ -92,6 +92,41 @@ test "no character or color on the screen depends on your opponents' hidden card
   expect changed > moments.size / 2
 }
 
+// What this moment can lead to: each thing that you can do on your turn, or else the next phase.
+fn next_moments(app: App) -> List<App> {
+  if app.is_animating() {
+    var next = copy app
+    next.tick()
+    while next.ticks > 0 { next.tick() }
+    return [next]
+  }
+
+  var moments = List.filled(12, app)
+  for diver in 1..=10 { moments[diver - 1].pick_diver(diver) }
+  moments[10].pass()
+  moments[11].confirm()
+  moments
+}
+
+test "no news or warning depends on your opponents' hidden cards" {
+  set_time_limit(120s)
+  var rng = random.new(1), moves_compared = 0
+  for app in moments_of_game(each(seeds)) {
+    others = next_moments(reshuffle(app, edit rng))
+    for at, next in next_moments(app) {
+      // An opponent with other cards may rightly make another move.
+      if app.phase is :thinking and others[at].game.round.board != next.game.round.board {
+        continue
+      }
+
+      expect screenshot(others[at]).runs() == screenshot(next).runs()
+      moves_compared += Int(app.phase is :thinking)
+    }
+  }
+
+  expect moves_compared > 20
+}
+
 test "the line of keys offers just the moves that you may make" {
   set_time_limit(120s)
   for app in moments_of_game(each(seeds)) {
