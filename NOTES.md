@@ -11,6 +11,10 @@ SPEC.md is a short brief. These are the readings that were chosen, for the owner
   board is tipped into the pool, and whoever played last starts a new pile.
 - **Is a player out if their last play flings their own cards back?** No. A hand has to be empty
   once the bounce has finished.
+- **Does a round end when its winning card is played, or when it lands?** When it's played, unless
+  it throws something. So the points go up about a second before it lands. In the last round, q
+  stops asking as soon as the points go up, which is up to two seconds or so before the final
+  scores appear. The alternative is to hold both back until the scores are shown.
 
 ## Rules that must always hold
 1. Every card is always in exactly one place: a hand, the board or the pool.

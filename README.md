@@ -59,7 +59,8 @@ only tested.
 - A team may be played exactly when it's in that player's hand and outweighs everything on the
   board. Anyone may pass, unless the board is empty.
 - Only a team that's allowed is ever picked, and none is picked only if none is allowed. Picking
-  changes nothing in the game, and confirming plays the team that's picked.
+  changes nothing in the game, confirming plays the team that's picked, and passing plays nothing.
+  Waiting or skipping ahead never plays or passes for you.
 - The bounce throws teams from lightest to heaviest by the rule above, and they're just the ones in
   the preview, with the same landings. Playing your last cards wins exactly when the preview sends
   none back to you.
@@ -71,20 +72,23 @@ only tested.
   those cards in the right hands, and fits everything else that it can see.
 - There's always a move to make, an opponent always finds one that's allowed, and every round ends.
   From any point, skipping ahead reaches your turn or the scores, and the game can go on from there.
-- A round's score is the number of cards left in hand, and never changes afterward. A total is the
-  sum of those scores, the game is over after four rounds, and the lowest totals win.
+- A round's score is the number of cards left in hand, and isn't changed or lost before the game is
+  over. A total is the sum of those scores, the game is over after four rounds, and the lowest
+  totals win.
 
 ## What's only tested, or checked as it runs
 Each move is also checked against the rules as it's made.
 
 Eight whole games are played, and at each step the screen is read back and compared with the round:
 - Your hand, the board and the pool show the right cards. Your opponents' remembered cards are face
-  up, and no character or color changes if their other cards are dealt again.
+  up, and no character or color changes if their other cards are dealt again, either then or in the
+  news or warning that comes next.
+- The line of keys offers a dive or a pass just when it's allowed.
 - The arrows show the throws that then happen, before a play, after it and during its bounce. A
   thrown team is seen to land where its cards go.
 - The words about each team that you could pick are true, including whether it wins the round.
 - Everyone's points, the table of scores and the winners match the cards that were left.
 
 Other tests cover the keys, which have to reach every play that's allowed, the animations, the
-fairness of the deal and how well the opponents play. Whole rounds are also compared with a plain
-model that follows each card.
+fairness of the deal, that each round and each run has a new one, and how well the opponents play.
+Whole rounds are also compared with a plain model that follows each card.
