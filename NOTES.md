@@ -1,39 +1,64 @@
 # Notes
 
 ## Open questions
-SPEC.md is a short brief. These are the readings that were chosen, for the owner to confirm.
-
-- **When does a thrown team go back to its owner, and when into the pool?** A team is thrown if the
-  bounce that's left is at least its weight, and throwing it uses up that much. It goes back to its
-  owner if the bounce that reached it is at least twice its weight, and otherwise into the pool.
-- **What does a card left in hand cost?** One point, whatever it weighs. The lowest total wins.
-- **What if nobody can outweigh the last play?** Players may pass. After three passes in a row the
-  board is tipped into the pool, and whoever played last starts a new pile.
-- **Is a player out if their last play flings their own cards back?** No. A hand has to be empty
-  once the bounce has finished.
-- **Does a round end when its winning card is played, or when it lands?** When it's played, unless
-  it throws something. So the points go up about a second before it lands. In the last round, q
-  stops asking as soon as the points go up, which is up to two seconds or so before the final
-  scores appear. The alternative is to hold both back until the scores are shown.
+None.
 
 ## Rules that must always hold
 1. Every card is always in exactly one place: a hand, the board or the pool.
 2. A play is one diver or a matched team from my own hand, and it weighs more than the play before.
    Every such play is allowed.
 3. The bounce goes from the lightest team to the heaviest, and does exactly what the preview showed.
-4. My opponents never see my hand, apart from the cards that they watched fly back into it.
+4. My opponents never see my hand, apart from the cards that they watched fly back into it. They
+   can't tell a forced pass from one that I chose.
 5. My opponents do remember those cards, and never believe that I hold one that I don't.
 6. A round can't get stuck or go on for ever, however many cards fly back.
-7. I score one point for each card left in my hand, and the lowest total wins.
+7. I score one point for each card left in my hand, whatever it weighs, and the lowest total wins.
+8. The log tells exactly what happened, in order, and its table at each line is the one that stood
+   then.
+9. Until a round is over, its log gives away nothing that was hidden from me.
+10. Reading the log changes nothing in the game.
+11. No card is ever played for me, and I'm passed only when I have nothing to play.
 
 ## Other rules
+### The game
+- A team is thrown if the bounce that's left is at least its weight, and throwing it uses up that
+  much. It goes home if the bounce that reached it is at least twice its weight, and otherwise into
+  the pool.
+- Players may pass. After three passes in a row the board is tipped into the pool, and whoever
+  played last starts a new pile.
+- A player is out only if their hand is empty once the bounce has finished.
+- A round is over as soon as its winning card is played, or if that throws something, when the last
+  team lands. From then the points are up and its log is face up, and in the last round q doesn't
+  ask, though the scores take a moment to appear.
 - You lead the first round, and then Pip, Bruno and Marge each lead one. Play goes in that order.
 - Players with the same lowest total share the win.
 - Cards of one weight can't be told apart. So playing a 7 makes the others forget a 7 that they
   remembered, even if you hold another.
-- Only playable teams can be picked, and your turn begins with the lightest one picked.
-- The game waits while the rules are showing, while it asks about quitting, and while the terminal
-  is too small. Keys for playing do nothing until it's your turn.
-- q asks first if a game is under way, unless the terminal is too small. Nothing is saved.
 - After `--seed N`, a new game has the deals of seed N + 1.
+
+### The keys and the screen
+- Only playable teams can be picked, and your turn begins with the lightest one picked.
+- With nothing to play, you're told so for a second and then passed. Enter or p passes at once, and
+  that still counts as forced. Space runs through forced passes, to a real choice or the scores.
+- The game waits while the log or the rules are showing, while it asks about quitting, and while
+  the terminal is too small. Keys for playing do nothing until it's your turn.
+- Everything fits 80 by 24, and the line of keys offers what works. Where there's no room to spell
+  cards out, "4×9" is four 9s. Nothing in flight covers the news.
+- The panels above the scores show the cards that your opponents were left with.
+- q asks first if a game is under way, unless the terminal is too small. Nothing is saved.
 - Quitting exits with 0, Ctrl-C with 130, having no terminal with 1, and a wrong option with 2.
+
+### The log
+- l opens it, except on the rules page, at the question about quitting, or on a terminal that's too
+  small. l or Esc closes it. ? and q work as usual, and come back to the same line.
+- It lists one round, oldest first, with one numbered line for the deal, each play, pass, thrown
+  team and sweep, and the end. A play or pass is listed once it's made, and a throw or sweep once it
+  lands. Skipping ahead lists just what watching would.
+- In a round under way, the lines after your last play or unforced pass stand out, even without
+  color. Before your first, they all do.
+- It opens on this round's newest line. Another round opens at its last line. Nothing wraps around,
+  so ← in the first round and → in the latest leave the selection where it is.
+- It shows the table as it stood just after the selected line. Until a round is over, an opponent's
+  hand shows only its size and the cards remembered at that line, and their passes don't say
+  whether they were forced. Once it's over, every line shows everything.
+- A new game starts an empty log.
