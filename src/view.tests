@@ -190,6 +190,20 @@ test "Enter and Space are enough to play a whole game, and n starts another" {
   expect player.screen.contains("Round 1 of 4") and player.screen != Player().screen
 }
 
+// You always play the team that's picked at first.
+fn final_scores(seed: u64) -> List<[Int; 4]> {
+  var player = Player(seed)
+  while not player.app.game.is_over() { player.press("\r ") }
+  player.app.game.score_sheet()
+}
+
+test "the same seed and moves give the scores that they always have" {
+  set_time_limit(120s)
+  expect final_scores(1) == [[1, 4, 3, 0], [4, 3, 0, 3], [0, 2, 2, 2], [8, 7, 0, 5]]
+  expect final_scores(2) == [[6, 0, 5, 1], [4, 4, 0, 5], [2, 0, 3, 3], [1, 3, 4, 0]]
+  expect final_scores(3) == [[3, 3, 1, 0], [0, 8, 4, 4], [0, 8, 6, 2], [8, 4, 0, 5]]
+}
+
 test "q quits at once before the first play, and asks after it" {
   expect after("q").session.has_quit()
   expect after("\rq").screen.contains("Give up this game?") and not after("\rq").session.has_quit()
