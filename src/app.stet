@@ -5,12 +5,12 @@ import ./bounce { Dive, Flight, top_weight }
 import ./cards { Diver, Seat, Team, seat_count }
 import ./commentary { describe_flight, describe_play, does }
 import ./game { Game, is_after_move, your_seat }
-import ./round { Move, there_is_always_a_move }
+import ./round { Move, Round, there_is_always_a_move }
 
 // What the screen is showing. A flight or a sweep changes the round when its animation ends, so
 // the cards are counted in their new place as they land.
 pub type Phase =
-  | your_turn(picked: Team?)  // Nothing is picked if you can only pass.
+  | your_turn(picked: Team?)  // With nothing to play, none is picked, and you're soon passed.
   | thinking
   | diving(Dive)  // This team has been played, and is jumping onto the board.
   | throwing(Flight)
@@ -20,12 +20,13 @@ pub type Phase =
 
 // How many ticks a phase takes, or none if it waits for a key.
 table length(phase: Phase) -> Int? {
-  :your_turn(_) or :scores => none
-  :thinking                => 14
-  :diving(_)               => 22
-  :throwing(_)             => 30
-  :sweeping                => 26
-  :cheering(_)             => 36
+  :your_turn(some(_)) or :scores => none
+  :your_turn(none)               => 25
+  :thinking                      => 14
+  :diving(_)                     => 22
+  :throwing(_)                   => 30
+  :sweeping                      => 26
+  :cheering(_)                   => 36
 }
 
 pub type App {
@@ -134,9 +135,16 @@ pub fn App.progress(self) -> F64 {
   if length(@phase) is some(total) { F64(@ticks) / F64(total) } else { 0.0 }
 }
 
+// Whether this move of yours is a pass with nothing to play.
+spec fn is_forced_pass(current: Round, move: Move) -> Bool {
+  move is :pass and every team: Team { not current.allows(:dive(team)) }
+}
+
 pub fn App.tick(edit self) {
-  // However long you wait, nothing is played or passed for you.
-  claim never uses Game.make_your_move
+  // However long you wait, no card is played for you, and you're passed only if you have to be.
+  claim before Game.make_your_move(played, move) {
+    if is_in_step(old @phase, old @game) { is_forced_pass(played.round, move) }
+  }
 
   total = length(@phase) else return
   @ticks += 1
@@ -146,8 +154,10 @@ pub fn App.tick(edit self) {
 // Runs the game on until it needs a key.
 pub fn App.skip_ahead(edit self) {
   claim terminates
-  claim @phase is :your_turn(_) | :scores
-  claim never uses Game.make_your_move
+  claim @phase is :your_turn(some(_)) | :scores
+  claim before Game.make_your_move(played, move) {
+    if is_in_step(old @phase, old @game) { is_forced_pass(played.round, move) }
+  }
 
   while @is_animating() {
     invariant if is_in_step(old @phase, old @game) { is_in_step(@phase, @game) }
@@ -172,7 +182,8 @@ fn App.finish_phase(edit self) {
   claim if (old self).is_animating() { @steps_left() < (old self).steps_left() }
 
   match @phase {
-    :your_turn(_) | :scores => {}
+    :your_turn(some(_)) | :scores => {}
+    :your_turn(none) => @make(:pass)
     :thinking => {
       seat = @game.round.turn
       move = @game.make_opponent_move()

@@ -52,7 +52,7 @@ pub fn describe_choice(board: [Dive], hand: Cards, picked: Team?) -> (Text, Text
   team = picked
     else return (
       "Nothing in your hand weighs more than {top_weight(board)}.",
-      "Press Enter to pass.",
+      "So you have to pass.",
     )
   flights = preview(board, bounce_from(board, team))
   headline = "Play {weigh_in(board, team)}"

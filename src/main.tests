@@ -40,7 +40,8 @@ test "--seed chooses the deal" {
   Stdin.after(1s, "\r")
   Stdin.after(2s, "\r")
   Stdin.after(30s, "qy")
-  expect main() == 0 and last_screen().contains("Nothing in your hand weighs more than 27.")
+  expect main() == 0
+    and last_screen().contains("Play two Ducks, weighing 4. The bounce is 4 − 3 = 1.")
 }
 
 // The screen at your first turn, when the system's random numbers come from this seed.

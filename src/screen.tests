@@ -92,20 +92,18 @@ test "no character or color on the screen depends on your opponents' hidden card
   expect changed > moments.size / 2
 }
 
-// What this moment can lead to: each thing that you can do on your turn, or else the next phase.
+// What this moment can lead to: each thing that you can do on your turn, and waiting.
 fn next_moments(app: App) -> List<App> {
-  if app.is_animating() {
-    var next = copy app
-    next.tick()
-    while next.ticks > 0 { next.tick() }
-    return [next]
-  }
+  var waited = copy app
+  waited.tick()
+  while waited.ticks > 0 { waited.tick() }
+  if app.phase is not :your_turn(_) { return [waited] }
 
   var moments = List.filled(12, app)
   for diver in 1..=10 { moments[diver - 1].pick_diver(diver) }
   moments[10].pass()
   moments[11].confirm()
-  moments
+  moments + [waited]
 }
 
 test "no news or warning depends on your opponents' hidden cards" {
@@ -135,6 +133,7 @@ test "the line of keys offers just the moves that you may make" {
     real = app.game.round
     expect offered.has("pass") == (is_waiting_for_you and real.allows(:pass))
     expect offered.has("dive") == (is_waiting_for_you and not real.playable_teams().is_empty())
+    expect offered.has("skip") == app.is_animating()
   }
 }
 

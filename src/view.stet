@@ -55,7 +55,6 @@ fn handle_game_keys(edit app: App) {
   if app.is_animating() {
     if ui.every("tick", tick) { app.tick() }
     if ui.is_pressed(:char(' ')) { app.skip_ahead() }
-    return
   }
 
   if app.phase is :scores {
@@ -64,6 +63,7 @@ fn handle_game_keys(edit app: App) {
     return
   }
 
+  if app.phase is not :your_turn(_) { return }
   for at, digit in "1234567890".char_list() {
     if ui.is_pressed(:char(digit)) { app.pick_diver(at + 1) }
   }
@@ -146,7 +146,7 @@ fn key_help(app: App) -> List<(Text, Text)> {
   keys: List<(Text, Text)> = match app.phase {
     :your_turn(some(_)) if app.game.round.allows(:pass) => diving_keys + [("p", "pass")]
     :your_turn(some(_)) => diving_keys
-    :your_turn(none) => [("Enter", "pass")]
+    :your_turn(none) => [("Enter or p", "pass"), ("Space", "skip ahead")]
     :scores if app.game.is_over() => [("n", "new game")]
     :scores => [("Enter", "next round")]
     else => [("Space", "skip ahead")]

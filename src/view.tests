@@ -1,5 +1,6 @@
 // A Session runs the view with no terminal.
 import random
+import ./bounce { Dive }
 import ./cards { Team }
 import ./helpers { cards_of, team }
 
@@ -28,6 +29,10 @@ fn Player.wait_one_tick(edit self) {
   @press("")
 }
 
+fn Player.wait(edit self, time: Duration) {
+  for _ in 0..time.ms() / tick.ms() { @wait_one_tick() }
+}
+
 // The whole screen, drawn without a Session, which is quicker.
 pub fn screenshot(app: App) -> Frame {
   var frame = Frame.new((80, 24))
@@ -38,6 +43,13 @@ pub fn screenshot(app: App) -> Frame {
 fn after(keys: Str) -> Player {
   var player = Player()
   player.press(keys)
+  player
+}
+
+// You've played a 2, and have just been told that you can't outweigh Marge's 27.
+fn at_forced_pass() -> Player {
+  var player = after("\r")
+  while player.app.phase is not :your_turn(_) { player.wait_one_tick() }
   player
 }
 
@@ -66,7 +78,10 @@ test "a key that can't be obeyed says why" {
   expect after("3").screen.contains("You have no Otters.") and after("3").app.picked() == team(2)
   expect after("p").screen.contains("The board is empty, so you have to play.")
   expect not after("p5").screen.contains("have to play")
-  expect after("\r 2").screen.contains("You have too few Ducks to outweigh 27.")
+
+  var player = at_forced_pass()
+  player.press("2")
+  expect player.screen.contains("You have too few Ducks to outweigh 27.")
 }
 
 test "passing isn't offered to the player who has to lead" {
@@ -120,7 +135,33 @@ test "the opponents take their turns as time passes, and your keys wait for your
   expect player.app.game.round.board.size == 1 and player.app.game.round.turn == 1
   while player.app.is_animating() { player.wait_one_tick() }
   expect player.screen == after("\r ").screen
-  expect player.screen.contains("1seen") and player.screen.contains("9+9+9")
+  expect player.screen.contains("1seen")
+}
+
+test "with nothing to play, you're told so for a second and then passed" {
+  var player = at_forced_pass()
+  player.wait(960ms)
+  expect player.screen.contains("Nothing in your hand weighs more than 27.")
+  expect player.screen.contains("9+9+9") and player.app.game.is_your_turn()
+  player.wait(40ms)
+  expect player.screen.contains("You pass.") and player.app.game.round.turn == 1
+}
+
+test "Enter or p makes a forced pass at once" {
+  var player = at_forced_pass()
+  player.press(each("\r", "p"))
+  expect player.screen.contains("You pass.") and player.app.game.round.turn == 1
+}
+
+test "Space runs through a forced pass, and stops when you have something to play" {
+  var player = at_forced_pass()
+  player.press(" ")
+  expect player.screen == after("\r ").screen and player.app.picked() == team(2, 2)
+  expect player.app.game.round.board == [Dive { owner: 3, team: team(3) }]
+
+  player.wait(10s)
+  player.press(" ")
+  expect player.screen == after("\r ").screen
 }
 
 // The arrows above the board, from left to right.
@@ -221,6 +262,13 @@ test "the game waits behind the rules and the question about quitting" {
   for _ in 0..50 { player.wait_one_tick() }
   player.press(" ")
   expect player.app.phase is :diving(_) and player.app.ticks == 0
+}
+
+test "a forced pass waits behind them too" {
+  var player = at_forced_pass()
+  player.press(each("?", "q"))
+  player.wait(2s)
+  expect player.app.phase is :your_turn(none) and player.app.ticks == 0
 }
 
 test "the game waits on a terminal that's too small, and is centered on a large one" {
