@@ -79,9 +79,9 @@ pub fn Screen.your_hand(self) -> Cards {
   @cards_in_row(21, text => text.count("○") + text.count("●"))
 }
 
-// Your cards that are marked like "2seen".
+// Your cards that are marked like "2 seen".
 pub fn Screen.seen(self) -> Cards {
-  @cards_in_row(22, text => [1, 2, 3, 4].first_where(n => text.contains("{n}seen")) else 0)
+  @cards_in_row(22, text => [1, 2, 3, 4].first_where(n => text.contains("{n} seen")) else 0)
 }
 
 pub fn Screen.pool(self) -> Cards { @cards_in_row(15, text => text.count("●")) }

@@ -17,8 +17,16 @@ const bounce_rules = [
   "  ↓ at least its weight throws it into the pool, out of the round,",
   "    and any less stops the bounce. A thrown team uses up its own weight.",
   "",
-  "Everyone remembers the cards that fly back. When a hand is empty after the",
-  "bounce, each card left costs a point. The lowest total after four rounds wins.",
+  "When a hand is empty after the bounce, each card left costs a point.",
+  "The lowest total after four rounds wins.",
+]
+
+// These go beside the example.
+const marks = [
+  "\"hit 6\" means that 6 of the bounce is",
+  "left when it reaches that team.",
+  "Everyone remembers cards that fly back:",
+  "\"1 seen\" means they know one of yours.",
 ]
 
 const example_pile = [
@@ -36,6 +44,8 @@ pub fn draw_rules(edit frame: Frame) {
   })
 
   for at, line in introduction { frame.put(1, 2 + at, line, plain) }
+
+  for at, line in marks { frame.put(1, 6 + at, line, plain) }
 
   draw_board(edit frame)
   draw_pile(edit frame, example_pile, preview(example_pile, 6))

@@ -26,7 +26,7 @@ fn panel_left(seat: Seat) -> Int { (seat - 1) * (panel_width + 1) }
 // The column and row that this seat's cards fly from and to.
 pub fn hand_position(seat: Seat, diver: Diver) -> (Int, Int) {
   if seat == your_seat {
-    (diver_column(diver) + 3, hand_row + 3)
+    (diver_column(diver) + 4, hand_row + 3)
   } else {
     (panel_left(seat) + panel_width / 2, 3)
   }
@@ -84,7 +84,7 @@ pub fn draw_hand(
     left = diver_column(diver)
     count = hand.count(diver)
     if count == 0 {
-      put_centered(edit frame, left + 3, hand_row + 2, "·", faint)
+      put_centered(edit frame, left + 4, hand_row + 2, "·", faint)
       continue
     }
 
@@ -99,16 +99,16 @@ pub fn draw_hand(
 
     put_box(
       edit frame,
-      Area { left, top: hand_row, width: 7, height: 5 },
+      Area { left, top: hand_row, width: 8, height: 5 },
       style,
       is_heavy: picked > 0,
     )
     frame.put(left + 1, hand_row, " {diver} ", Style { ..style, bold: not style.dim })
-    put_centered(edit frame, left + 3, hand_row + 1, animal(diver).face, style)
-    put_centered(edit frame, left + 3, hand_row + 2, animal(diver).name, style)
+    put_centered(edit frame, left + 4, hand_row + 1, animal(diver).face, style)
+    put_centered(edit frame, left + 4, hand_row + 2, animal(diver).name, style)
     put_centered(
       edit frame,
-      left + 3,
+      left + 4,
       hand_row + 3,
       "●".repeat(picked) + "○".repeat(count - picked),
       style,
@@ -116,7 +116,7 @@ pub fn draw_hand(
 
     seen = remembered.count(diver)
     if seen > 0 {
-      frame.put(left + 1, hand_row + 4, "{seen}seen", Style { color: :yellow })
+      frame.put(left + 1, hand_row + 4, "{seen} seen", Style { color: :yellow })
     }
   }
 }

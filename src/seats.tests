@@ -30,10 +30,10 @@ test "your hand shows the team that you've picked, and the cards that the others
   var frame = Frame.new((24, 24))
   draw_hand(edit frame, cards_of([1, 3, 3, 3]), cards_of([1]), [team(3, 2)], team(3, 2))
   expect lines_of(frame)[18..23] == [
-    "╭ 1 ──╮         ┏ 3 ━━┓",
-    "│ o_o │         ┃ ^.^ ┃",
-    "│Frog │    ·    ┃Otter┃",
-    "│  ○  │         ┃ ●●○ ┃",
-    "╰1seen╯         ┗━━━━━┛",
+    "╭ 1 ───╮        ┏ 3 ━━━┓",
+    "│  o_o │        ┃  ^.^ ┃",
+    "│ Frog │    ·   ┃ Otter┃",
+    "│   ○  │        ┃  ●●○ ┃",
+    "╰1 seen╯        ┗━━━━━━┛",
   ]
 }

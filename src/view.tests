@@ -135,7 +135,7 @@ test "the opponents take their turns as time passes, and your keys wait for your
   expect player.app.game.round.board.size == 1 and player.app.game.round.turn == 1
   while player.app.is_animating() { player.wait_one_tick() }
   expect player.screen == after("\r ").screen
-  expect player.screen.contains("1seen")
+  expect player.screen.contains("1 seen")
 }
 
 test "with nothing to play, you're told so for a second and then passed" {
@@ -255,6 +255,10 @@ test "q quits at once before the first play, and asks after it" {
 test "the rules page has an example, and closing it doesn't play a card" {
   expect after("?").screen.contains(" hit 6  hit 4") and after("?").screen.contains("↑home  ↓pool")
   expect after(each("??", "?\r", "?\x1b")).screen == Player().screen
+}
+
+test "the rules page explains the marks on the table" {
+  expect after("?").screen.contains(each("\"hit 6\" means", "\"1 seen\" means"))
 }
 
 test "the game waits behind the rules and the question about quitting" {
