@@ -41,6 +41,9 @@ pub fn seat_name(seat: Seat) -> Str {
 // Such as "7" or "4+4".
 pub fn team_label(team: Team) -> Text { List.filled(team.size, "{team.diver}").join("+") }
 
+// Such as "4×9" for four 9s, where there's no room to spell them out.
+pub fn short_label(team: Team) -> Text { "{team.size}×{team.diver}" }
+
 // The hand and the pool have a column for each diver, so that cards are easy to count.
 pub fn diver_column(diver: Diver) -> Int { (diver - 1) * 8 }
 

@@ -2,7 +2,7 @@
 import extra/tui { Frame, Style }
 import ./art {
   Area, animal, bold, diver_column, faint, plain, put_before, put_box, put_centered, seat_name,
-  seat_style, team_label,
+  seat_style, short_label, team_label,
 }
 import ./cards { Cards, Diver, Seat, Team, heaviest_diver }
 import ./game { your_seat }
@@ -32,6 +32,13 @@ pub fn hand_position(seat: Seat, diver: Diver) -> (Int, Int) {
   }
 }
 
+// This shares the bottom of a panel with "10 cards", which leaves room for "played 9+9+9".
+fn summary_of(move: Move) -> Text {
+  :dive(team) = move else return "passed"
+  label = team_label(team)
+  "played {if label.size <= 5 { label } else { short_label(team) }}"
+}
+
 pub fn draw_panel(edit frame: Frame, panel: Panel) {
   style = Style { ..seat_style(panel.seat), bold: panel.is_active }
   left = panel_left(panel.seat)
@@ -51,12 +58,7 @@ pub fn draw_panel(edit frame: Frame, panel: Panel) {
   )
   frame.put(left + 1, 3, " {panel.hand_size.with_noun("card", "cards")} ", plain)
   if panel.last_move is some(move) {
-    summary = match move {
-      :dive(team) => " {team_label(team)} "
-      :pass => " passed "
-    }
-
-    put_before(edit frame, left + panel_width - 1, 3, summary, plain)
+    put_before(edit frame, left + panel_width - 1, 3, " {summary_of(move)} ", plain)
   }
 
   // The cards that flew back are face up. Four Whales among ten cards leave no room for a margin.

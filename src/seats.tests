@@ -18,12 +18,21 @@ fn pip_with(hand_size: Size, remembered: [Diver], last_move: Move?) -> List<Text
 
 test "an opponent's returned cards are face up, and the rest are face down" {
   expect pip_with(5, [2, 2, 7], :dive(team(4, 2)))
-    == ["╭ Pip ───────── 3 points ╮", "│ 2 2 7 ▒ ▒              │", "╰ 5 cards ────────── 4+4 ╯"]
+    == ["╭ Pip ───────── 3 points ╮", "│ 2 2 7 ▒ ▒              │", "╰ 5 cards ─── played 4+4 ╯"]
 }
 
 test "the widest hand and the longest move fit in a panel" {
   expect pip_with(10, [10, 10, 10, 10], :dive(team(10, 4)))[1..]
-    == ["│10 10 10 10 ▒ ▒ ▒ ▒ ▒ ▒ │", "╰ 10 cards ─ 10+10+10+10 ╯"]
+    == ["│10 10 10 10 ▒ ▒ ▒ ▒ ▒ ▒ │", "╰ 10 cards ─ played 4×10 ╯"]
+}
+
+test "a last play says that it's a play, and never covers the count of cards" {
+  expect pip_with(9, [], :dive(team(9)))[2] == "╰ 9 cards ───── played 9 ╯"
+  expect pip_with(7, [], :dive(team(9, 3)))[2] == "╰ 7 cards ─ played 9+9+9 ╯"
+  expect pip_with(9, [], :pass)[2] == "╰ 9 cards ─────── passed ╯"
+
+  border = pip_with(10, [], :dive(team(each(1..=10), each(1..=4))))[2]
+  expect border.starts_with("╰ 10 cards ") and border.contains(" played ")
 }
 
 test "your hand shows the team that you've picked, and the cards that the others have seen" {
