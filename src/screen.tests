@@ -195,6 +195,21 @@ test "the team in the air is the one that was played, or lands where its cards t
   }
 }
 
+test "a team that flies home to you never covers the news that explains it" {
+  set_time_limit(120s)
+  var flights = 0
+  for moment in moments_of_game(each(seeds)) {
+    :throwing(flight) = moment.phase else continue
+    if flight.landing is :pool or flight.dive.owner != 0 { continue }
+    flights += 1
+    for step in 0..30 {
+      expect screen_at(moment, F64(step) / 30.0).message().starts_with(moment.news)
+    }
+  }
+
+  expect flights > 0
+}
+
 test "everyone's points are the cards that they've been left with, and the lowest total wins" {
   set_time_limit(120s)
   var left_over = List.filled(4, List<Int>())  // for each seat, after each round

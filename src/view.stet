@@ -108,8 +108,10 @@ fn draw_game(edit frame: Frame, app: App) {
     if app.phase is :your_turn(_) { app.playable_teams() } else { [] },
     app.picked(),
   )
+
+  // Divers fly over the seats, but behind the news.
+  draw_scene(edit frame, app)
   draw_messages(edit frame, app)
-  draw_scene(edit frame, app)  // This comes after the seats, since divers fly over them.
   if app.phase is :scores { draw_scores(edit frame, app.game) }
 }
 
