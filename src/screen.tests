@@ -59,11 +59,12 @@ test "the cards on the screen are those of the round" {
     expect screen.your_hand() == real.hands[0] and screen.pool() == real.pool
     for seat, hand in real.hands { expect screen.hand_size(seat) == hand.size() }
 
-    // Only the cards that flew back are face up, or are marked as seen.
+    // Until the scores, only the cards that flew back are face up, or are marked as seen.
     expect screen.seen() == real.remembered[0]
     for seat in 1..4 {
-      expect screen.face_up(seat) == real.remembered[seat]
-      expect screen.face_down(seat) == real.hands[seat].size() - real.remembered[seat].size()
+      shown = if app.phase is :scores { real.hands[seat] } else { real.remembered[seat] }
+      expect screen.face_up(seat) == shown
+      expect screen.face_down(seat) == real.hands[seat].size() - shown.size()
     }
 
     if app.phase is :scores { continue }  // The scores cover the board.
@@ -78,6 +79,7 @@ test "no character or color on the screen depends on your opponents' hidden card
   var rng = random.new(1), changed = 0
   moments = moments_of_game(each(seeds))
   for moment in moments {
+    if moment.phase is :scores { continue }  // Nothing is hidden any more.
     var app = copy moment
     if app.is_animating() {
       progress = 0.9 * rng.float()
@@ -112,6 +114,8 @@ test "no news or warning depends on your opponents' hidden cards" {
   for app in moments_of_game(each(seeds)) {
     others = next_moments(reshuffle(app, edit rng))
     for at, next in next_moments(app) {
+      if next.phase is :scores { continue }  // Nothing is hidden any more.
+
       // An opponent with other cards may rightly make another move.
       if app.phase is :thinking and others[at].game.round.board != next.game.round.board {
         continue

@@ -11,11 +11,12 @@ import ./round { Move }
 const panel_width = 26
 const hand_row = 18
 
-// What you may know about an opponent. Their hand isn't here, so it can't be drawn by mistake.
+// What you may know about an opponent. Their hidden cards aren't here, so they can't be drawn by
+// mistake.
 pub data Panel {
   seat: Seat,
   hand_size: Size,
-  remembered: Cards,
+  face_up: Cards,
   points: Int,
   last_move: Move?,
   is_active: Bool,
@@ -61,17 +62,17 @@ pub fn draw_panel(edit frame: Frame, panel: Panel) {
     put_before(edit frame, left + panel_width - 1, 3, " {summary_of(move)} ", plain)
   }
 
-  // The cards that flew back are face up. Four Whales among ten cards leave no room for a margin.
-  margin = if panel.remembered.count(heaviest_diver) == 4 { 1 } else { 2 }
+  // Four Whales among ten cards leave no room for a margin.
+  margin = if panel.face_up.count(heaviest_diver) == 4 { 1 } else { 2 }
   frame.put(left + margin, 2, "", style)
   for diver in 1..=heaviest_diver {
-    for _ in 0..panel.remembered.count(diver) {
+    for _ in 0..panel.face_up.count(diver) {
       frame.append("{diver}", Style { ..style, reverse: true })
       frame.append(" ", style)
     }
   }
 
-  frame.append("▒ ".repeat(panel.hand_size - panel.remembered.size()).trim_end(), style)
+  frame.append("▒ ".repeat(panel.hand_size - panel.face_up.size()).trim_end(), style)
 }
 
 // Divers that aren't in any of the `playable` teams are faint.

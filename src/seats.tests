@@ -2,12 +2,12 @@ import ./helpers { cards_of, team }
 
 fn lines_of(frame: Frame) -> List<Text> { frame.text().lines().map(line => Text(line.trim_end())) }
 
-fn pip_with(hand_size: Size, remembered: [Diver], last_move: Move?) -> List<Text> {
+fn pip_with(hand_size: Size, face_up: [Diver], last_move: Move?) -> List<Text> {
   var frame = Frame.new((80, 24))
   draw_panel(edit frame, Panel {
     seat: 1,
     hand_size,
-    remembered: cards_of(remembered),
+    face_up: cards_of(face_up),
     points: 3,
     last_move,
     is_active: false,
@@ -24,6 +24,11 @@ test "an opponent's returned cards are face up, and the rest are face down" {
 test "the widest hand and the longest move fit in a panel" {
   expect pip_with(10, [10, 10, 10, 10], :dive(team(10, 4)))[1..]
     == ["│10 10 10 10 ▒ ▒ ▒ ▒ ▒ ▒ │", "╰ 10 cards ─ played 4×10 ╯"]
+}
+
+test "ten leftover cards fit in a panel, all face up" {
+  expect pip_with(10, [1, 2, 3, 4, 5, 6, 10, 10, 10, 10], none)[1] == "│1 2 3 4 5 6 10 10 10 10 │"
+  expect pip_with(10, [1, 2, 3, 4, 5, 6, 7, 10, 10, 10], none)[1] == "│ 1 2 3 4 5 6 7 10 10 10 │"
 }
 
 test "a last play says that it's a play, and never covers the count of cards" {

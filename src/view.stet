@@ -94,7 +94,7 @@ fn draw_game(edit frame: Frame, app: App) {
     draw_panel(edit frame, Panel {
       seat,
       hand_size: current.hands[seat].size(),
-      remembered: current.remembered[seat],
+      face_up: if app.phase is :scores { current.hands[seat] } else { current.remembered[seat] },
       points: app.game.total(seat),
       last_move: app.last_moves[seat],
       is_active: app.phase is :thinking and current.turn == seat,
