@@ -1,9 +1,10 @@
-// A whole game: several rounds, their scores, and who sits where.
+// A whole game: several rounds, their scores and logs, and who sits where.
 import random { Rng }
 import ./bounce { Dive }
 import ./cards { Seat, next_seat, seat_count }
 import ./opponent { Opponent }
 import ./round { Move, Round, look_alike }
+import ./round_log { RoundLog, event_of }
 
 // Everyone leads once.
 pub const round_count = seat_count
@@ -21,8 +22,10 @@ pub type Scores = [Int; seat_count]
 
 pub type Game {
   pub readonly round: Round,
-  // The scores of the rounds before this one.
+  pub readonly log: RoundLog,
+  // The scores and the logs of the rounds before this one.
   pub readonly earlier: List<Scores> = [],
+  pub readonly earlier_logs: List<RoundLog> = [],
   dealer: Rng,
   // The opponents have their own random numbers, which say nothing about the deal.
   hunches: Rng,
@@ -45,10 +48,17 @@ pub fn Game.new(seed: u64) -> Game {
 
   var dealer = random.stream(seed, 0)
   first = Round.deal(your_seat, edit dealer)
-  Game { round: first, dealer, hunches: random.stream(1, 1) }
+  Game { round: first, log: RoundLog.new(first), dealer, hunches: random.stream(1, 1) }
 }
 
 pub fn Game.round_number(self) -> Int { @earlier.size + 1 }
+
+// The first round's index is 0.
+pub fn Game.log_of(self, round_index: Size) -> read RoundLog {
+  require round_index <= @earlier_logs.size
+
+  if round_index == @earlier_logs.size { @log } else { @earlier_logs[round_index] }
+}
 
 pub fn Game.is_your_turn(self) -> Bool { @round.stage() is :choosing and @round.turn == your_seat }
 
@@ -79,7 +89,15 @@ pub fn Game.make_your_move(edit self, move: Move) {
   require @is_your_turn() and @round.allows(move)
   claim is_after_move(old @round, @round, move)
 
+  @make(move)
+}
+
+fn Game.make(edit self, move: Move) {
+  event = event_of(@round, move)
+
+  // allow(slow-guard): this referees the opponents, and looks at no more than forty cards.
   @round.make(move)
+  @log.record(event, @round)
 }
 
 // Asks the opponent whose turn it is for a move, and makes it.
@@ -100,9 +118,7 @@ pub fn Game.make_opponent_move(edit self) -> Move {
 
   player = opponent_at(@round.turn) else never
   move = player.choose(@round.sight(), @hunches.next())
-
-  // allow(slow-guard): this referees the opponents, and looks at no more than forty cards.
-  @round.make(move)
+  @make(move)
   move
 }
 
@@ -124,7 +140,9 @@ pub fn Game.throw_next(edit self) {
   claim @round.board == (old @round.board)[1..]
   claim @round.flights_due() == (old @round).flights_due()[1..] and @round.turn == old @round.turn
 
+  :bouncing(flight) = @round.stage() else never
   @round.throw_next()
+  @log.record(:thrown(flight), @round)
 }
 
 pub fn Game.sweep(edit self) {
@@ -133,7 +151,9 @@ pub fn Game.sweep(edit self) {
     and @round.hands == old @round.hands
     and @round.turn == old @round.turn
 
+  pile = @round.board
   @round.sweep()
+  @log.record(:swept(pile, @round.turn), @round)
 }
 
 pub fn Game.start_next_round(edit self) {
@@ -144,6 +164,7 @@ pub fn Game.start_next_round(edit self) {
 
   @earlier = @score_sheet()
   @round = Round.deal(@earlier.size, edit @dealer)
+  @earlier_logs.push(replace(edit @log, RoundLog.new(@round)))
 }
 
 // Has a row for each round that's over. Each card left in a hand is one point.

@@ -1,0 +1,83 @@
+import ./app { App }
+import ./helpers { team }
+
+fn events_of(app: App) -> List<Event> { app.game.log.entries.map(entry => entry.event) }
+
+fn dive(owner: Seat, diver: Int, size: Int = 1) -> Dive { Dive { owner, team: team(diver, size) } }
+
+// With seed 1, you've played a 2 and the game has run on to your next real choice.
+fn at_second_choice() -> App {
+  var app = App.new(1)
+  app.confirm()
+  app.skip_ahead()
+  app
+}
+
+// You always play the team that's picked at first.
+fn finish_round(edit app: App) {
+  while app.phase is not :scores {
+    app.confirm()
+    app.skip_ahead()
+  }
+}
+
+test "the log has each thing that happened, in order" {
+  expect events_of(at_second_choice()) == [
+    :dealt(0),
+    :played(dive(0, 2), 0),
+    :played(dive(1, 3), 1),
+    :played(dive(2, 7), 4),
+    :thrown(Flight { dive: dive(0, 2), force: 4, landing: :home }),
+    :played(dive(3, 9, 3), 20),
+    :thrown(Flight { dive: dive(1, 3), force: 20, landing: :home }),
+    :thrown(Flight { dive: dive(2, 7), force: 17, landing: :home }),
+    :passed(0, :forced),
+    :passed(1, :forced),
+    :passed(2, :forced),
+    :swept([dive(3, 9, 3)], 3),
+    :played(dive(3, 3), 0),
+  ]
+}
+
+test "a pass with something to play isn't forced" {
+  var app = at_second_choice()
+  app.pass()
+  expect events_of(app)[13..] == [:passed(0, :chosen)]
+}
+
+test "the log ends with who is out, and is kept until a new game" {
+  var app = App.new(1)
+  finish_round(edit app)
+  expect app.game.log.size() == 54 and events_of(app)[53] == :ended(3)
+
+  first = app.game.log
+  app.deal_again()
+  expect events_of(app) == [:dealt(1)] and app.game.log_of(0) == first
+
+  while not app.game.is_over() {
+    app.deal_again()
+    finish_round(edit app)
+  }
+
+  expect app.game.log_of(0) == first and app.game.log_of(3) == app.game.log
+  app.deal_again()
+  expect events_of(app) == [:dealt(0)] and app.game.log_of(0) == app.game.log
+}
+
+test "the log has every table that stood, from the tick when it did, and skipping lists the same" {
+  set_time_limit(120s)
+  var watched = App.new(each(1, 2, 3, 4))
+  var skipped = copy watched, tables: List<Round> = [watched.game.round]
+  while watched.phase is not :scores {
+    if watched.is_animating() { watched.tick() } else { watched.confirm() }
+    now = watched.game.round
+    if tables.last() != now {
+      tables.grow_by(if watched.game.is_round_over() { 2 } else { 1 }, now)
+    }
+
+    expect watched.game.log.entries.map(entry => entry.table) == tables
+  }
+
+  finish_round(edit skipped)
+  expect skipped.game.log == watched.game.log
+}
