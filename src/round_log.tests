@@ -1,5 +1,5 @@
 import ./app { App }
-import ./helpers { team }
+import ./helpers { cards_of, team }
 
 fn events_of(app: App) -> List<Event> { app.game.log.entries.map(entry => entry.event) }
 
@@ -80,4 +80,42 @@ test "the log has every table that stood, from the tick when it did, and skippin
 
   finish_round(edit skipped)
   expect skipped.game.log == watched.game.log
+}
+
+// The numbers of the lines that stand out, counting from 1.
+fn standing_out(app: App) -> List<Int> {
+  List
+    .filled_by(app.game.log.size(), at => at + 1)
+    .filter(number => app.game.log.line(number - 1).stands_out)
+}
+
+test "the lines after your last play or unforced pass stand out, until the round is over" {
+  expect standing_out(App.new(1)) == [1]
+
+  var app = at_second_choice()
+  expect standing_out(app) == [3, 4, 5, 6, 7, 8, 9, 10, 11, 12, 13]
+  app.pass()
+  expect standing_out(app) == []
+
+  finish_round(edit app)
+  expect standing_out(app) == []
+
+  // Pip leads the second round, so there are several lines before your first move.
+  app.deal_again()
+  app.skip_ahead()
+  expect app.game.log.size() > 3 and standing_out(app).size == app.game.log.size()
+}
+
+test "an opponent's hidden cards and reasons are left out until the round is over" {
+  var app = at_second_choice()
+  log = app.game.log
+  yours = cards_of([2, 2, 5, 6, 7, 7, 8, 8, 9, 10])
+  expect log.line(0).face_up == [yours, Cards {}, Cards {}, Cards {}]
+  expect log.line(7).face_up == [yours, cards_of([3]), cards_of([7]), Cards {}]
+  expect log.line(7).hand_sizes == [10, 10, 10, 7]
+  expect log.line(8).event == :passed(0, :forced) and log.line(9).event == :passed(1, :untold)
+
+  finish_round(edit app)
+  expect app.game.log.line(9).event == :passed(1, :forced)
+  expect app.game.log.line(0).face_up == App.new(1).game.round.hands
 }
