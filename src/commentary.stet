@@ -1,8 +1,9 @@
-// Says in words what a play would do, and what's happening.
-import ./art { animal, screen_width, seat_name, team_label }
+// Says in words what a play would do, what's happening, and what has happened.
+import ./art { animal, screen_width, seat_name, short_label, team_label }
 import ./bounce { Dive, Flight, bounce_from, comes_back_to, preview, top_weight }
-import ./cards { Cards, Seat, Team }
+import ./cards { Cards, Seat, Team, heaviest_diver }
 import ./game { your_seat }
+import ./round_log { Event }
 
 fn team_name(team: Team) -> Text {
   plural = animal(team.diver).plural
@@ -80,4 +81,47 @@ fn describe_flights(board: [Dive], flights: [Flight]) -> Text {
 
   going_home = flights.count(flight => flight.landing is :home)
   "It throws {flights.size} teams: {going_home} home and {flights.size - going_home} into the pool, as marked above."
+}
+
+// How many columns the words of a line in the log may take.
+pub const event_width = 72
+
+pub fn describe_event(event: Event) -> Text {
+  match event {
+    :dealt(leader) => "The cards are dealt. {does(leader, "lead", "leads")}."
+    :played(Dive { owner, team }, bounce) => {
+      any_bounce = if bounce > 0 { ", bounce {bounce}" } else { "" }
+      "{does(owner, "play", "plays")} {team_label(team)}, weighing {team.weight()}{any_bounce}."
+    }
+    :passed(seat, reason) => does(seat, "pass", "passes") + match reason {
+      :forced => ", forced, with nothing to play."
+      :chosen => " by choice."
+      :untold => "."
+    }
+    :thrown(Flight { dive, force, landing }) => {
+      subject = if dive.owner == your_seat { "Your {team_label(dive.team)}" } else { whose(dive) }
+      outcome = if landing is :home { "flies home" } else { "goes into the pool" }
+      "{subject} is hit by {force}, and {outcome}."
+    }
+    :swept(pile, starter) => describe_sweep(pile, starter)
+    :ended(winner) => "{does(winner, "are", "is")} out."
+  }
+}
+
+fn describe_sweep(pile: [Dive], starter: Seat) -> Text {
+  restart = "{does(starter, "start", "starts")} again."
+  teams = pile.map(dive => team_label(dive.team))
+  in_full = "Tipped into the pool: {teams.join(", ")}. {restart}"
+  if in_full.char_count() <= event_width { return in_full }
+
+  var tipped = Cards {}, counts = List<Text>()
+  for dive in pile { tipped.add(dive.team) }
+  for diver in 1..=heaviest_diver {
+    size = tipped.count(diver)
+    if size > 0 {
+      counts.push(if size == 1 { "{diver}" } else { short_label(Team { diver, size }) })
+    }
+  }
+
+  "Tipped in: {counts.join(" ")}. {restart}"
 }

@@ -47,3 +47,28 @@ test "plays and flights are described as they happen" {
     "A bounce of 4 throws Pip's 3 into the pool.",
   ]
 }
+
+const bruno_ones = Dive { owner: 2, team: team(1, 3) }
+
+test describe_event {
+  :dealt(0)                        => "The cards are dealt. You lead."
+  :dealt(1)                        => "The cards are dealt. Pip leads."
+  :played(pile[0], 0)              => "You play 2, weighing 2."
+  :played(bruno_ones, 1)           => "Bruno plays 1+1+1, weighing 3, bounce 1."
+  :passed(0, :forced)              => "You pass, forced, with nothing to play."
+  :passed(3, :chosen)              => "Marge passes by choice."
+  :passed(3, :untold)              => "Marge passes."
+  :thrown(Flight { dive: pile[0], force: 4, landing: :home }) => "Your 2 is hit by 4, and flies home."
+  :swept([pile[0], bruno_ones], 2) => "Tipped into the pool: 2, 1+1+1. Bruno starts again."
+  :ended(0)                        => "You are out."
+  :ended(3)                        => "Marge is out."
+}
+
+test "a sweep that's too long for one line is counted, and even the whole deck fits" {
+  tall_pile = List.filled_by(10, at => Dive { owner: 3, team: team(at + 1, at / 4 + 1) })
+  expect describe_event(:swept(tall_pile, 3))
+    == "Tipped in: 1 2 3 4 2×5 2×6 2×7 2×8 3×9 3×10. Marge starts again."
+
+  deck = List.filled_by(10, at => Dive { owner: 3, team: team(at + 1, 4) })
+  expect describe_event(:swept(deck, 3)).char_count() <= event_width
+}
