@@ -1,6 +1,7 @@
 // The state of the interface: the game, the team that you've picked, and how far along the current
 // animation is. This module knows nothing about the screen or the keys.
 import ./art { animal }
+import ./bookmark { Bookmark }
 import ./bounce { Dive, Flight, top_weight }
 import ./cards { Diver, Seat, Team, seat_count }
 import ./commentary { describe_flight, describe_play, does }
@@ -40,7 +41,9 @@ pub type App {
   pub readonly news: Text = "",
   // Why your last key did nothing.
   pub readonly warning: Text = "",
-  // The game waits while either of these is true.
+  // Your place in the log, if that's open. The game waits meanwhile.
+  pub bookmark: Bookmark? = none,
+  // It also waits while either of these is true.
   pub is_showing_rules: Bool = false,
   pub is_asking_to_quit: Bool = false,
 }

@@ -137,3 +137,17 @@ pub fn Screen.message(self) -> Text { "{@text_at(16, 0, 80).trim()} {@text_at(17
 pub fn Screen.actions_offered(self) -> List<Text> {
   @words.filter(word => word.row == 23 and word.style.dim).map(word => word.text)
 }
+
+// One row of the log's list, as its characters show it.
+pub data Listed { number: Int, is_selected: Bool, stands_out: Bool, words: Text }
+
+pub fn Screen.listed(self) -> List<Listed> {
+  List.filled_by(13, at => 10 + at).filter_map(row => Listed {
+    number: try @text_at(row, 1, 4).trim().to_int(),
+    is_selected: @lines[row][0] == '>',
+    stands_out: @lines[row][6] == '•',
+    words: @text_at(row, 8, 72).trim(),
+  })
+}
+
+pub fn Screen.key_line(self) -> Text { @text_at(23, 0, 80).trim() }

@@ -3,9 +3,11 @@ import extra/term_ui as ui
 import extra/tui { Frame, Style }
 import ./app { App }
 import ./art { bold, faint, plain, put_before, screen_height, screen_width, seat_style }
+import ./bookmark { Bookmark, page_size }
 import ./cards { seat_count }
 import ./commentary { describe_choice }
-import ./game { round_count, your_seat }
+import ./game { Game, round_count, your_seat }
+import ./log_page { draw_log }
 import ./rules_page { draw_rules }
 import ./scene { draw_scene }
 import ./scoreboard { draw_scores }
@@ -47,8 +49,27 @@ fn handle_keys(edit app: App) {
   }
 
   if ui.is_pressed(:char('?')) { app.is_showing_rules = not app.is_showing_rules }
-  if not app.is_showing_rules { return handle_game_keys(edit app) }
-  if ui.is_pressed(:enter) or ui.is_pressed(:escape) { app.is_showing_rules = false }
+  if app.is_showing_rules {
+    if ui.is_pressed(:enter) or ui.is_pressed(:escape) { app.is_showing_rules = false }
+  } else if app.bookmark is some(place) {
+    app.bookmark = handle_log_keys(app.game, place)
+  } else if ui.is_pressed(:char('l')) {
+    app.bookmark = Bookmark.at_newest(app.game)
+  } else {
+    handle_game_keys(edit app)
+  }
+}
+
+// Returns your new place, or none if you've closed the log.
+fn handle_log_keys(played: Game, place: Bookmark) -> Bookmark? {
+  if ui.is_pressed(:char('l')) or ui.is_pressed(:escape) { return none }
+  if ui.is_pressed(:up) { return place.moved(played, -1) }
+  if ui.is_pressed(:down) { return place.moved(played, 1) }
+  if ui.is_pressed(:page_up) { return place.moved(played, -page_size) }
+  if ui.is_pressed(:page_down) { return place.moved(played, page_size) }
+  if ui.is_pressed(:left) { return place.turned(played, -1) }
+  if ui.is_pressed(:right) { return place.turned(played, 1) }
+  place
 }
 
 fn handle_game_keys(edit app: App) {
@@ -78,7 +99,14 @@ fn handle_game_keys(edit app: App) {
 
 fn draw_centered(edit frame: Frame, app: App) {
   var picture = Frame.new((screen_width, screen_height))
-  if app.is_showing_rules { draw_rules(edit picture) } else { draw_game(edit picture, app) }
+  if app.is_showing_rules {
+    draw_rules(edit picture)
+  } else if app.bookmark is some(place) {
+    draw_log(edit picture, app.game.log_of(place.round_index), place)
+  } else {
+    draw_game(edit picture, app)
+  }
+
   draw_keys(edit picture, app)
   frame.put_frame(
     max(frame.columns - screen_width, 0) / 2,
@@ -138,8 +166,39 @@ fn draw_messages(edit frame: Frame, app: App) {
 // The keys that work now, and what they do.
 fn key_help(app: App) -> List<(Text, Text)> {
   if app.is_asking_to_quit { return [("y", "quit"), ("n", "keep playing")] }
-  if app.is_showing_rules { return [("Enter", "play"), ("q", "quit")] }
+  if app.is_showing_rules {
+    return [("Enter", if app.bookmark is none { "play" } else { "back to the log" }), ("q", "quit")]
+  }
 
+  keys = if app.bookmark is some(place) {
+    log_key_help(app.game, place)
+  } else {
+    game_key_help(app)
+  }
+
+  keys + [("?", "rules"), ("q", "quit")]
+}
+
+fn log_key_help(played: Game, place: Bookmark) -> List<(Text, Text)> {
+  can_go_up = place.moved(played, -1) != place
+  can_go_down = place.moved(played, 1) != place
+  keys: List<(Text, Text)> = [
+    (offer("↑", can_go_up) + offer("↓", can_go_down), "line"),
+    ((offer("PgUp ", can_go_up) + offer("PgDn", can_go_down)).trim_end(), "page"),
+    (
+      offer("←", place.turned(played, -1) != place) + offer("→", place.turned(played, 1) != place),
+      "round",
+    ),
+    ("l or Esc", "close"),
+  ]
+  keys.filter(((key, _)) => not key.is_empty())
+}
+
+fn offer(key: Str, does_work: Bool) -> Text {
+  if does_work { key } else { "" }
+}
+
+fn game_key_help(app: App) -> List<(Text, Text)> {
   diving_keys: List<(Text, Text)> = [
     ("←→ or 1-9,0", "diver"),
     ("↑↓", "team size"),
@@ -154,7 +213,7 @@ fn key_help(app: App) -> List<(Text, Text)> {
     else => [("Space", "skip ahead")]
   }
 
-  keys + [("?", "rules"), ("q", "quit")]
+  keys + [("l", "log")]
 }
 
 fn draw_keys(edit frame: Frame, app: App) {
@@ -162,6 +221,6 @@ fn draw_keys(edit frame: Frame, app: App) {
   frame.put(1, screen_height - 1, question, alert)
   for (key, action) in key_help(app) {
     frame.append(key, bold)
-    frame.append(" {action}   ", faint)
+    frame.append(" {action}  ", faint)
   }
 }

@@ -3,11 +3,15 @@ import random
 import ./bounce { Dive }
 import ./cards { Team }
 import ./helpers { cards_of, team }
+import ./reader { Screen }
 
 const up = "\x1b[A"
 const down = "\x1b[B"
 const right = "\x1b[C"
 const left = "\x1b[D"
+const page_up = "\x1b[5~"
+const page_down = "\x1b[6~"
+const escape = "\x1b"
 
 type Player { app: App, session: ui.Session, screen: Text = "" }
 
@@ -307,5 +311,193 @@ test "any keys, at any pace, leave a playable team picked" (seed: u64, choices: 
     if player.app.phase is :your_turn(picked) {
       expect player.app.game.round.allows(if picked is some(team) { :dive(team) } else { :pass })
     }
+  }
+}
+
+fn Player.read(self) -> Screen { Screen(screenshot(@app)) }
+
+// The round's number, and the selected line's.
+fn Player.place(self) -> (Int, Int) {
+  [selected] = @read().listed().filter(row => row.is_selected) else panic("one line is selected")
+  (@screen.cut_text("Round ").1?.first_bytes(1).to_int() else panic("no round"), selected.number)
+}
+
+// The words of the selected line.
+fn Player.selected(self) -> Text {
+  @read().listed().first_where(row => row.is_selected)?.words else panic("none is selected")
+}
+
+fn Player.select(edit self, number: Int) {
+  now = @place().1
+  @press(if number < now { up.repeat(now - number) } else { down.repeat(number - now) })
+}
+
+fn Player.standing_out(self) -> List<Int> {
+  @read().listed().filter(row => row.stands_out).map(row => row.number)
+}
+
+// With seed 1, you've played the team that's picked at first, seven times.
+fn at_first_scores() -> Player { after("\r ".repeat(7)) }
+
+test "the log lists what happened, whether you skipped it or watched" {
+  var player = after(each("\r ", "\r"))
+  while player.app.is_animating() { player.wait_one_tick() }
+  player.press("l")
+  expect player.read().listed().map(row => "{row.number} {row.words}") == [
+    "1 The cards are dealt. You lead.",
+    "2 You play 2, weighing 2.",
+    "3 Pip plays 3, weighing 3, bounce 1.",
+    "4 Bruno plays 7, weighing 7, bounce 4.",
+    "5 Your 2 is hit by 4, and flies home.",
+    "6 Marge plays 9+9+9, weighing 27, bounce 20.",
+    "7 Pip's 3 is hit by 20, and flies home.",
+    "8 Bruno's 7 is hit by 17, and flies home.",
+    "9 You pass, forced, with nothing to play.",
+    "10 Pip passes.",
+    "11 Bruno passes.",
+    "12 Tipped into the pool: 9+9+9. Marge starts again.",
+    "13 Marge plays 3, weighing 3.",
+  ]
+  expect player.place() == (1, 13)
+    and player.standing_out() == [3, 4, 5, 6, 7, 8, 9, 10, 11, 12, 13]
+}
+
+test "the keys for playing do nothing in the log, and closing it shows the table as it was" {
+  var player = after("\r l")
+  player.press(up.repeat(20) + left + right + "\rp7 ")
+  expect player.place() == (1, 1)
+  player.press(each(escape, "l"))
+  expect player.screen == after("\r ").screen and player.app.picked() == team(2, 2)
+
+  player.press("pl")
+  expect player.place() == (1, 14) and player.selected() == "You pass by choice."
+  expect player.standing_out() == []
+  player.select(1)
+  expect player.standing_out() == []
+}
+
+test "a flight waits behind the log, and isn't listed until it lands" {
+  var player = after("\r")
+  while player.app.phase is not :throwing(_) { player.wait_one_tick() }
+  player.wait(400ms)
+  in_flight = player.screen
+  player.press("l ")
+  expect player.read().listed().size == 4
+  player.wait(10s)
+  expect player.read().listed().size == 4
+
+  player.press("l")
+  expect player.screen == in_flight
+  player.wait(800ms)
+  player.press("l")
+  expect player.read().listed().size == 5
+}
+
+test "a forced pass waits behind the log" {
+  var player = at_forced_pass()
+  player.press("l\rp ")
+  player.wait(2s)
+  expect player.place() == (1, 8) and player.app.phase is :your_turn(none)
+}
+
+test "at the scores, the log has the whole round, and says whose passes were forced" {
+  var player = at_first_scores()
+  expect player.app.game.score_sheet() == [[1, 4, 3, 0]]
+  expect player.read().face_up(1) == cards_of([1, 2, 3, 10])
+  expect player.read().face_up(2) == cards_of([2, 5, 7])
+
+  player.press("l\r")
+  expect player.place() == (1, 54) and player.standing_out() == []
+  var lines = List<Text>()
+  for number in 1..=54 {
+    player.select(number)
+    lines.push(player.selected())
+  }
+
+  expect lines[51].starts_with("Marge plays 6,")
+  expect lines[52..] == ["Bruno's 1+1+1 is hit by 3, and goes into the pool.", "Marge is out."]
+  expect lines.count(line => line.starts_with("You pass")) == 3
+  expect [9, 24, 47].all(number => lines[number - 1].starts_with("You pass, forced"))
+  expect lines[9].starts_with("Pip passes, forced")
+    and lines[10].starts_with("Bruno passes, forced")
+}
+
+test "the selection moves by a line or a page, scrolls only as needed, and doesn't wrap" {
+  var player = at_first_scores()
+  player.press("l")
+  for (keys, first_listed, selected) in [
+    (down + page_down, 42, 54),
+    (up.repeat(12), 42, 42),
+    (up, 41, 41),
+    (page_up, 28, 28),
+    (page_up.repeat(3) + up, 1, 1),
+    (page_down, 2, 14),
+    (up + down + down, 3, 15),
+    (page_down.repeat(4), 42, 54),
+  ] {
+    player.press(keys)
+    expect player.place() == (1, selected)
+    expect player.read().listed().map(row => row.number)
+      == List.filled_by(13, at => first_listed + at)
+  }
+}
+
+test "the arrows change round, and a new game starts an empty log" {
+  set_time_limit(120s)
+  var player = at_first_scores()
+  player.press("\rl")
+  expect player.place() == (2, 1) and player.selected() == "The cards are dealt. Pip leads."
+  player.press(left)
+  expect player.place() == (1, 54)
+  player.press(right)
+  expect player.place() == (2, 1)
+
+  player.press("l")
+  while player.app.phase is not :scores or not player.app.game.is_over() { player.press("\r ") }
+  player.press("ln")
+  for number in reverse 1..=4 {
+    expect player.place().0 == number and player.selected().ends_with(" out.")
+    player.press(left)
+  }
+
+  player.press("lnl")
+  first_line = player.screen
+  player.press(left)
+  expect player.read().listed().size == 1 and player.place() == (1, 1)
+  expect player.screen == first_line
+}
+
+test "? and q work in the log, and come back to the same line" {
+  expect after("\r l?").screen.contains("Empty your hand first.")
+  expect after("\r lq").screen.contains("Give up this game?") and after("\r lqy").session.has_quit()
+  expect after("lq").session.has_quit()
+  expect after("\r l" + up + each("??", "?\r", "?\x1b", "qn", "q\x1b")).screen
+    == after("\r l" + up).screen
+}
+
+test "l does nothing on the rules page or at the question about quitting" {
+  (open, close) = each(("?", "?"), ("q", "n"))
+  before = each("\r ", "\r l")
+  expect after(before + open + "l" + close).screen == after(before).screen
+}
+
+test "the line of keys offers the log, and in the log just the keys that do something" {
+  expect after("\r ").read().key_line()
+    == "←→ or 1-9,0 diver  ↑↓ team size  Enter dive  p pass  l log  ? rules  q quit"
+  expect at_forced_pass().read().key_line()
+    == "Enter or p pass  Space skip ahead  l log  ? rules  q quit"
+  expect at_first_scores().read().key_line() == "Enter next round  l log  ? rules  q quit"
+  expect after("l?").read().key_line() == "Enter back to the log  q quit"
+
+  var player = at_first_scores()
+  for (keys, offered) in [
+    ("l", "↑ line  PgUp page  "),
+    (up, "↑↓ line  PgUp PgDn page  "),
+    (page_up.repeat(4), "↓ line  PgDn page  "),
+    ("l\rl", "← round  "),
+    (left, "↑ line  PgUp page  → round  "),
+  ] {
+    player.press(keys)
+    expect player.read().key_line() == "{offered}l or Esc close  ? rules  q quit"
   }
 }
