@@ -1,6 +1,6 @@
 // The names, faces and colors that the screen is made of.
 import extra/tui { Color, Frame, Style }
-import ./cards { Diver, Seat, Team }
+import ./cards { Cards, Diver, Seat, Team }
 import ./game { opponent_at }
 
 pub const screen_width = 80
@@ -43,6 +43,23 @@ pub fn team_label(team: Team) -> Text { List.filled(team.size, "{team.diver}").j
 
 // Such as "4×9" for four 9s, where there's no room to spell them out.
 pub fn short_label(team: Team) -> Text { "{team.size}×{team.diver}" }
+
+// Such as "2 7 7 10".
+pub fn cards_label(cards: Cards) -> Text {
+  teams_in(cards).flat_map(team => List.filled(team.size, "{team.diver}")).join(" ")
+}
+
+// Such as "2 2×7 10", which is never wider than 40 columns.
+pub fn short_cards_label(cards: Cards) -> Text {
+  teams_in(cards)
+    .map(team => if team.size == 1 { "{team.diver}" } else { short_label(team) })
+    .join(" ")
+}
+
+// Each diver's cards as one team, from lightest to heaviest.
+fn teams_in(cards: Cards) -> List<Team> {
+  cards.teams_over(0).filter(team => team.size == cards.count(team.diver))
+}
 
 // The hand and the pool have a column for each diver, so that cards are easy to count.
 pub fn diver_column(diver: Diver) -> Int { (diver - 1) * 8 }

@@ -1,7 +1,7 @@
 // Says in words what a play would do, what's happening, and what has happened.
-import ./art { animal, screen_width, seat_name, short_label, team_label }
+import ./art { animal, screen_width, seat_name, short_cards_label, team_label }
 import ./bounce { Dive, Flight, bounce_from, comes_back_to, preview, top_weight }
-import ./cards { Cards, Seat, Team, heaviest_diver }
+import ./cards { Cards, Seat, Team }
 import ./game { your_seat }
 import ./round_log { Event }
 
@@ -114,14 +114,7 @@ fn describe_sweep(pile: [Dive], starter: Seat) -> Text {
   in_full = "Tipped into the pool: {teams.join(", ")}. {restart}"
   if in_full.char_count() <= event_width { return in_full }
 
-  var tipped = Cards {}, counts = List<Text>()
+  var tipped = Cards {}
   for dive in pile { tipped.add(dive.team) }
-  for diver in 1..=heaviest_diver {
-    size = tipped.count(diver)
-    if size > 0 {
-      counts.push(if size == 1 { "{diver}" } else { short_label(Team { diver, size }) })
-    }
-  }
-
-  "Tipped in: {counts.join(" ")}. {restart}"
+  "Tipped in: {short_cards_label(tipped)}. {restart}"
 }

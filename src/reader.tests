@@ -151,3 +151,12 @@ pub fn Screen.listed(self) -> List<Listed> {
 }
 
 pub fn Screen.key_line(self) -> Text { @text_at(23, 0, 80).trim() }
+
+// The table above the log's list: a row for each hand, and then the board and the pool. Runs of
+// spaces are closed up.
+pub fn Screen.logged_table(self) -> List<Text> {
+  [(1, 1), (2, 1), (3, 1), (4, 1), (5, 3), (8, 1)].map(((top, height)) => {
+    rows = List.filled_by(height, at => @text_at(top + at, 0, 80)).join(" ")
+    rows.words().list().join(" ")
+  })
+}

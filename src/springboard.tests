@@ -54,7 +54,7 @@ test "up to twenty teams fit on the board without overlapping" {
 }
 
 // Seventeen teams, each heavier than the last.
-fn tall_pile() -> List<Dive> {
+pub fn tall_pile() -> List<Dive> {
   var teams = List<Team>()
   for diver in 1..=10 { teams.extend([team(diver), team(diver, 3)]) }
   teams.sort_by(each_team => each_team.weight())

@@ -362,6 +362,51 @@ test "the log lists what happened, whether you skipped it or watched" {
     and player.standing_out() == [3, 4, 5, 6, 7, 8, 9, 10, 11, 12, 13]
 }
 
+test "the log shows the table as it stood just after the selected line" {
+  var player = after("\r l")
+  player.select(4)
+  expect player.read().logged_table() == [
+    "You 9 cards 2 5 6 7 7 8 8 9 10",
+    "Pip 9 cards ▒ ▒ ▒ ▒ ▒ ▒ ▒ ▒ ▒",
+    "Bruno 9 cards ▒ ▒ ▒ ▒ ▒ ▒ ▒ ▒ ▒",
+    "Marge 10 cards ▒ ▒ ▒ ▒ ▒ ▒ ▒ ▒ ▒ ▒",
+    "Board You 2, Pip 3, Bruno 7",
+    "Pool empty",
+  ]
+
+  player.select(8)
+  expect player.read().logged_table() == [
+    "You 10 cards 2 2 5 6 7 7 8 8 9 10 seen: 2",
+    "Pip 10 cards 3 ▒ ▒ ▒ ▒ ▒ ▒ ▒ ▒ ▒ seen: 3",
+    "Bruno 10 cards 7 ▒ ▒ ▒ ▒ ▒ ▒ ▒ ▒ ▒ seen: 7",
+    "Marge 7 cards ▒ ▒ ▒ ▒ ▒ ▒ ▒",
+    "Board Marge 9+9+9",
+    "Pool empty",
+  ]
+
+  player.select(12)
+  expect player.read().logged_table()[4..] == ["Board empty", "Pool 9 9 9"]
+}
+
+test "a round that's over stays face up, while the next is face down" {
+  var player = at_first_scores()
+  player.press("l")
+  player.select(1)
+  dealt = player.read().logged_table()
+  expect dealt[1..4] == [
+    "Pip 10 cards 1 2 3 4 4 5 6 6 7 10",
+    "Bruno 10 cards 1 1 1 2 3 3 4 4 5 7",
+    "Marge 10 cards 3 5 6 8 8 9 9 9 10 10",
+  ]
+
+  player.press("l\rl")
+  expect player.read().logged_table()[1..4].all(row => row.ends_with("cards" + " ▒".repeat(10)))
+  player.press(left)
+  expect player.read().logged_table()[1].starts_with("Pip 4 cards 1 2 3 10")
+  player.select(1)
+  expect player.read().logged_table() == dealt
+}
+
 test "the keys for playing do nothing in the log, and closing it shows the table as it was" {
   var player = after("\r l")
   player.press(up.repeat(20) + left + right + "\rp7 ")
