@@ -1,10 +1,16 @@
 import ./cards { Diver }
 import ./helpers { team }
 import ./round { Hands, reshuffle_round }
+import ./round_log { reshuffle_log }
 
 // The same game as far as you can tell, with other hidden cards and other deals to come.
 pub fn reshuffle_game(game: Game, edit rng: Rng) -> Game {
-  Game { ..game, round: reshuffle_round(game.round, edit rng), dealer: random.new(rng.next()) }
+  Game {
+    ..game,
+    round: reshuffle_round(game.round, edit rng),
+    log: reshuffle_log(game.log, edit rng),
+    dealer: random.new(rng.next()),
+  }
 }
 
 // You play your lightest team whenever you can.

@@ -1,5 +1,19 @@
+import random { Rng }
 import ./app { App }
 import ./helpers { cards_of, team }
+import ./round { reshuffle_round }
+
+// The same log as far as you could tell at the time, with other hidden cards and reasons.
+pub fn reshuffle_log(take log: RoundLog, edit rng: Rng) -> RoundLog {
+  for edit entry in log.entries {
+    entry.table = reshuffle_round(entry.table, edit rng)
+    if entry.event is :passed(seat, _) and seat != 0 {
+      entry.event = :passed(seat, if rng.below(2) == 0 { :forced } else { :chosen })
+    }
+  }
+
+  log
+}
 
 fn events_of(app: App) -> List<Event> { app.game.log.entries.map(entry => entry.event) }
 

@@ -1,9 +1,11 @@
 // Plays whole games, reads the screen back at each step, and compares it with the round.
 import random
 import ./app { App, reshuffle }
+import ./bookmark { Bookmark }
 import ./bounce { Dive, Landing }
-import ./cards { Team }
+import ./cards { Cards, Team }
 import ./reader { Screen }
+import ./round { Round }
 import ./springboard { spots }
 import ./view { screenshot }
 
@@ -250,7 +252,7 @@ fn in_words(throw: Throw) -> Text {
   Dive { owner, team } = throw.dive
   whose = if owner == 0 { "your" } else { "{names[owner]}'s" }
   where_to = if throw.landing is :home { "home" } else { "into the pool" }
-  "{whose} {"{team.diver}+".repeat(team.size).trim_suffix("+")} {where_to}"
+  "{whose} {spelled(team)} {where_to}"
 }
 
 fn picking(take app: App, team: Team) -> App {
@@ -290,4 +292,157 @@ test "the words about each team that you could pick are what it would then do" {
   }
 
   expect wins > 0
+}
+
+// Opens the log, and selects a line of this round, counting from 0.
+fn reading(take app: App, line: Int) -> App {
+  newest = Bookmark.at_newest(app.game)
+  app.bookmark = newest.moved(app.game, line - newest.line)
+  app
+}
+
+test "until a round is over, nothing in its log depends on what's hidden from you" {
+  set_time_limit(120s)
+  var rng = random.new(1), changed = 0
+  moments = moments_of_game(each(seeds))
+  for moment in moments {
+    if moment.game.is_round_over() { continue }
+    app = reading(moment, rng.below(moment.game.log.size()))
+    other = reshuffle(app, edit rng)
+    expect screenshot(other).runs() == screenshot(app).runs()
+    changed += Int(other.game.log != app.game.log)
+  }
+
+  expect changed > moments.size / 2
+}
+
+fn spelled(team: Team) -> Text { "{team.diver}+".repeat(team.size).trim_suffix("+") }
+
+// What happened at this one of a round's tables, worked out from the tables alone. The last table
+// of a round that's over is there twice.
+fn told(tables: [Round], at: Int, is_over: Bool) -> Text {
+  now = tables[at]
+  if at == 0 {
+    return "The cards are dealt. {with_verb(now.turn, "lead", "s")}."
+  }
+
+  before = tables[at - 1]
+  if now == before {
+    winner = now.hands.find_where(hand => hand.size() == 0) else panic("nobody is out")
+    return "{names[winner]} {if winner == 0 { "are" } else { "is" }} out."
+  }
+
+  if now.board.size > before.board.size {
+    team = now.board[before.board.size].team
+    bounce = before.board.last().map(top => ", bounce {team.weight() - top.team.weight()}") else ""
+    return "{with_verb(before.turn, "play", "s")} {spelled(team)}, weighing {team.weight()}{bounce}."
+  }
+
+  if now.board.is_empty() {
+    pile = before.board.map(dive => spelled(dive.team)).join(", ")
+    restart = "{with_verb(now.turn, "start", "s")} again."
+    in_full = "Tipped into the pool: {pile}. {restart}"
+    var tipped = now.pool
+    for index, count in before.pool.counts { tipped.counts[index] -= count }
+    return if in_full.size <= 72 { in_full } else { "Tipped in:{counted(tipped)}. {restart}" }
+  }
+
+  if now.board.size < before.board.size {
+    Dive { owner, team } = before.board[0]
+    whose = if owner == 0 { "Your" } else { "{names[owner]}'s" }
+    where_to = if now.pool == before.pool { "flies home" } else { "goes into the pool" }
+    return "{whose} {spelled(team)} is hit by {before.bounce}, and {where_to}."
+  }
+
+  passes = with_verb(before.turn, "pass", "es")
+  if before.turn != 0 and not is_over { return "{passes}." }
+  if had_a_play(before) { "{passes} by choice." } else { "{passes}, forced, with nothing to play." }
+}
+
+fn with_verb(seat: Int, verb: Str, ending: Str) -> Text {
+  "{names[seat]} {verb}{if seat == 0 { "" } else { ending }}"
+}
+
+fn had_a_play(table: Round) -> Bool {
+  top = table.board.last()?.team.weight() else 0
+  counts = table.hands[table.turn].counts
+  List.filled_by(10, at => (at + 1) * counts[at]).any(weight => weight > top)
+}
+
+// Each card with a space before it.
+fn spaced(cards: Cards) -> Text {
+  List.filled_by(10, at => " {at + 1}".repeat(cards.counts[at])).join("")
+}
+
+// The same where there's no room, with "3×9" for three 9s.
+fn counted(cards: Cards) -> Text {
+  List
+    .filled_by(10, at => match cards.counts[at] {
+      0 => ""
+      1 => " {at + 1}"
+      count => " {count}×{at + 1}"
+    })
+    .join("")
+}
+
+fn shown(table: Round, is_over: Bool) -> List<Text> {
+  hands = List.filled_by(4, seat => {
+    (hand, seen) = (table.hands[seat], table.remembered[seat])
+    cards = if seat == 0 or is_over {
+      spaced(hand)
+    } else {
+      spaced(seen) + " ▒".repeat(hand.size() - seen.size())
+    }
+
+    mark = if seen.size() > 0 { " seen:{spaced(seen)}" } else { "" }
+    "{names[seat]} {hand.size().with_noun("card", "cards")}{cards}{mark}"
+  })
+
+  teams = table.board.map(dive => "{names[dive.owner]} {spelled(dive.team)}").join(", ")
+  pool = if spaced(table.pool).size <= 73 { spaced(table.pool) } else { counted(table.pool) }
+  hands + [
+    "Board {if teams.is_empty() { "empty" } else { teams }}",
+    "Pool{if pool.is_empty() { " empty" } else { pool }}",
+  ]
+}
+
+test "the log's lines and tables are those that were watched, during a round and after it" {
+  set_time_limit(120s)
+  var rng = random.new(1), tables = List<Round>(), first_fresh = 0
+  for app in moments_of_game(each(seeds)) {
+    (now, is_over) = (app.game.round, app.game.is_round_over())
+    if tables.last() != now {
+      if tables.last() is some(before) and before.stage() is :won(_) {
+        (tables, first_fresh) = ([], 0)
+      }
+
+      if tables.last() is some(before)
+          and before.turn == 0
+          and now.turn == 1
+          and had_a_play(before) {
+        first_fresh = tables.size + 1
+      }
+
+      tables.grow_by(if is_over { 2 } else { 1 }, now)
+    }
+
+    expect Bookmark.at_newest(app.game).line == tables.size - 1
+    lines: List<Int> = if app.phase is :scores {
+      List.filled_by(tables.size, at => at)
+    } else {
+      [tables.size - 1, rng.below(tables.size)]
+    }
+
+    for line in lines {
+      screen = Screen(screenshot(reading(app, line)))
+      expect screen.logged_table() == shown(tables[line], is_over)
+      expect screen.listed().size == min(tables.size, 13)
+      for row in screen.listed() {
+        at = row.number - 1
+        expect row.is_selected == (at == line)
+        expect row.stands_out == (not is_over and at >= first_fresh)
+        expect row.words == told(tables, at, is_over)
+      }
+    }
+  }
 }

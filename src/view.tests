@@ -299,6 +299,33 @@ test "q doesn't ask first on a terminal that's too small" {
   expect player.session.has_quit()
 }
 
+test "any keys in the log, at any pace, change nothing in the game" (
+  seed: u64,
+  turns: u8,
+  choices: List<u8>,
+) {
+  set_time_limit(120s)
+  keys: List<Text> = [up, down, left, right, page_up, page_down, "\r", " ", "p", "n", "7", "??"]
+  var player = Player(seed)
+  player.press("\r ".repeat(turns % 16) + "\r")
+  player.wait(tick * Int(turns / 4))
+  var unread = copy player.app
+  player.press("l")
+  for choice in choices.first_items(60) {
+    player.press(keys[choice % keys.size])
+    player.wait_one_tick()
+  }
+
+  player.press("l")
+  expect screenshot(player.app).runs() == screenshot(unread).runs()
+  expect player.app.phase == unread.phase and player.app.ticks == unread.ticks
+
+  // The opponents go on as they would have.
+  player.press(" ")
+  unread.skip_ahead()
+  expect player.app.game.log == unread.game.log
+}
+
 // A panic in a Session fails the test.
 test "any keys, at any pace, leave a playable team picked" (seed: u64, choices: List<u8>) {
   set_time_limit(120s)

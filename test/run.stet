@@ -37,6 +37,14 @@ fn main() {
   // The opponents move by themselves, until Enter can be pressed again.
   wait_for(terminal, edit screen, "Pip p")
   wait_for(terminal, edit screen, "Enter")
+
+  // Page Up goes back to the deal, and Esc closes the log.
+  terminal.add("l".bytes)
+  wait_for(terminal, edit screen, "THE LOG")
+  terminal.add("\x1b[5~".repeat(10).bytes)
+  wait_for(terminal, edit screen, "Line 1 of")
+  terminal.add("\x1b".bytes)
+  wait_for(terminal, edit screen, "l log")
   terminal.add("qy".bytes)
 
   // Read to the end, since it can't end while the terminal's buffer is full.
