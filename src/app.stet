@@ -7,6 +7,7 @@ import ./cards { Diver, Seat, Team, seat_count }
 import ./commentary { describe_flight, describe_play, does }
 import ./game { Game, is_after_move, your_seat }
 import ./round { Move, Round, there_is_always_a_move }
+import ./round_log { has_nothing_to_play }
 
 // What the screen is showing. A flight or a sweep changes the round when its animation ends, so
 // the cards are counted in their new place as they land.
@@ -61,6 +62,10 @@ pub type App {
       and if is_in_step(old @phase, old @game) and (old @game).is_round_over() {
         identical(@game, old @game)
       }
+  }
+  // The logs only grow.
+  claim every pub method except [deal_again] {
+    @game.log.carries_on(old @game.log) and @game.earlier_logs == old @game.earlier_logs
   }
 
 // Whether the phase is the right one for the round. It never waits for a key that can't move the
@@ -140,7 +145,7 @@ pub fn App.progress(self) -> F64 {
 
 // Whether this move of yours is a pass with nothing to play.
 spec fn is_forced_pass(current: Round, move: Move) -> Bool {
-  move is :pass and every team: Team { not current.allows(:dive(team)) }
+  move is :pass and has_nothing_to_play(current)
 }
 
 pub fn App.tick(edit self) {
@@ -302,6 +307,13 @@ pub fn App.deal_again(edit self) {
 
   // No score is lost until all four rounds have been played.
   claim if (old @game).score_sheet().size < 4 { @game.score_sheet() == (old @game).score_sheet() }
+
+  // Nor is any log, and a new game's has only its deal.
+  claim if old @phase is :scores {
+    @game.log.size() == 1
+      and @game.earlier_logs
+        == if (old @game).is_over() { [] } else { old @game.earlier_logs + [old @game.log] }
+  }
 
   if @phase is not :scores { return }
   if @game.is_over() {

@@ -36,11 +36,16 @@ pub type Game {
   }
   // Scores that are written down stay as they are.
   claim every method except [start_next_round] { @earlier == old @earlier }
+  // The log is never behind the round, and no line of it is changed or lost.
+  claim @log.ends_at(@round) and @earlier_logs.size == @earlier.size
+  claim every method except [start_next_round] {
+    @log.is_one_step_after(old @log) and @earlier_logs == old @earlier_logs
+  }
   // Only an opponent's move draws on the hunches, so nothing else can leave a hint in them.
   claim every method except [make_opponent_move] { identical(@hunches, old @hunches) }
 
 pub fn Game.new(seed: u64) -> Game {
-  claim result.earlier.is_empty()
+  claim result.earlier.is_empty() and result.log.size() == 1
   claim every seat: Seat { result.round.hands[seat].size() == 10 }
 
   // Every game begins with the same hunches, so they can't give away the seed of its deals.
@@ -93,6 +98,9 @@ pub fn Game.make_your_move(edit self, move: Move) {
 }
 
 fn Game.make(edit self, move: Move) {
+  proved require @round.allows(move)
+  claim is_after_move(old @round, @round, move)
+
   event = event_of(@round, move)
 
   // allow(slow-guard): this referees the opponents, and looks at no more than forty cards.
@@ -161,6 +169,7 @@ pub fn Game.start_next_round(edit self) {
   claim @score_sheet() == (old self).score_sheet()
   claim @round_number() == (old self).round_number() + 1 and @round.turn == @round_number() - 1
   claim every seat: Seat { @round.hands[seat].size() == 10 }
+  claim @earlier_logs == old @earlier_logs + [old @log] and @log.size() == 1
 
   @earlier = @score_sheet()
   @round = Round.deal(@earlier.size, edit @dealer)

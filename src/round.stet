@@ -65,7 +65,7 @@ spec fn is_ever_heavier(board: [Dive]) -> Bool {
 }
 
 // Whether the only change from `before` to `after` is that this seat has gained the team.
-spec fn gains(before: Hands, after: Hands, owner: Seat, team: Team) -> Bool {
+pub spec fn gains(before: Hands, after: Hands, owner: Seat, team: Team) -> Bool {
   every seat: Seat {
     every diver: Diver {
       after[seat].count(diver)

@@ -1,9 +1,9 @@
 // The log of one round: each thing that has happened, and the table as it stood just after.
 // Other modules can only read it as `Line`s, which leave out what's still hidden from you.
 import ./bounce { Dive, Flight, bounce_from }
-import ./cards { Cards, Seat, seat_count }
-import ./game { your_seat }
-import ./round { Hands, Move, Round }
+import ./cards { Cards, Seat, Team, seat_count }
+import ./game { is_after_move, your_seat }
+import ./round { Hands, Move, Round, gains }
 
 // Why someone passed. An opponent's reason is untold until the round is over.
 pub type Reason = forced | chosen | untold
@@ -19,9 +19,70 @@ pub type Event =
 data Entry { event: Event, table: Round }
 
 pub type RoundLog { entries: List<Entry> }
+  // The first line is the deal.
+  claim @entries.size > 0 and @entries[0].event == :dealt(@entries[0].table.turn)
+  // Each later line tells how the table before it became its own.
+  claim every at in 1..@entries.size {
+    tells(@entries[at].event, @entries[at - 1].table, @entries[at].table)
+  }
+  // The last line is the end just when the round has been won.
+  claim (@entries[@entries.size - 1].event is :ended(_))
+    == (@entries[@entries.size - 1].table.stage() is :won(_))
+
+// Whether the event is a true account of one step, from `before` to `after`.
+spec fn tells(event: Event, before: Round, after: Round) -> Bool {
+  match event {
+    :dealt(_) => false
+    :played(Dive { owner, team }, bounce) => owner == before.turn
+      and before.allows(:dive(team))
+      and is_after_move(before, after, :dive(team))
+      and gains(after.hands, before.hands, owner, team)
+      and bounce
+        == if before.board.last() is some(top) { team.weight() - top.team.weight() } else { 0 }
+    :passed(seat, reason) => seat == before.turn
+      and before.allows(:pass)
+      and is_after_move(before, after, :pass)
+      and reason == if has_nothing_to_play(before) { :forced } else { :chosen }
+    :thrown(flight) => before.stage() == :bouncing(flight)
+      and before.board == [flight.dive] + after.board
+      and match flight.landing {
+        :home => gains(before.hands, after.hands, flight.dive.owner, flight.dive.team)
+        :pool => after.hands == before.hands
+      }
+    :swept(pile, starter) => before.stage() is :sweeping
+      and pile == before.board
+      and after.board.is_empty()
+      and after.hands == before.hands
+      and starter == after.turn
+    :ended(winner) => after == before and after.stage() == :won(winner)
+  }
+}
+
+pub spec fn has_nothing_to_play(current: Round) -> Bool {
+  every team: Team { not current.allows(:dive(team)) }
+}
+
+pub spec fn RoundLog.table_at(self, at: Int) -> Round? { @entries.get(at)?.table }
+
+pub spec fn RoundLog.ends_at(self, table: Round) -> Bool { @table_at(@entries.size - 1) == table }
+
+// Whether this log has all the lines of the other, and then perhaps more.
+pub spec fn RoundLog.carries_on(self, other: RoundLog) -> Bool {
+  other.entries.size <= @entries.size
+    and every at in 0..other.entries.size { @entries[at] == other.entries[at] }
+}
+
+// Whether it has just one more line, apart from the end.
+pub spec fn RoundLog.is_one_step_after(self, other: RoundLog) -> Bool {
+  @carries_on(other) and @entries.size == other.entries.size + 1 + Int(@is_over())
+}
 
 // What there will be to tell, once this move has been made.
 pub fn event_of(current: Round, move: Move) -> Event {
+  claim if move is :pass and current.stage() is :choosing {
+    result == :passed(current.turn, if has_nothing_to_play(current) { :forced } else { :chosen })
+  }
+
   match move {
     :dive(team) => :played(Dive { owner: current.turn, team }, bounce_from(current.board, team))
     :pass =>
@@ -30,11 +91,16 @@ pub fn event_of(current: Round, move: Move) -> Event {
 }
 
 pub fn RoundLog.new(dealt: Round) -> RoundLog {
+  proved require dealt.stage() is :choosing
+
   RoundLog { entries: [Entry { event: :dealt(dealt.turn), table: dealt }] }
 }
 
 // Adds an event that has left the table like this, and then the end if that was the round's last.
 pub fn RoundLog.record(edit self, take event: Event, table: Round) {
+  proved require event is not :ended(_) and tells(event, @entries[@entries.size - 1].table, table)
+  claim @is_one_step_after(old self) and @ends_at(table)
+
   @entries.push(Entry { event, table })
   if table.stage() is :won(winner) { @entries.push(Entry { event: :ended(winner), table }) }
 }
@@ -56,6 +122,27 @@ pub data Line {
 
 pub fn RoundLog.line(self, at: Size) -> Line {
   require at < @size()
+
+  // The line has the table that stood then, and once the round is over it hides nothing.
+  claim @table_at(at) is some(stood)
+    and result.board == stood.board
+    and result.pool == stood.pool
+    and result.remembered == stood.remembered
+    and every seat: Seat {
+      result.hand_sizes[seat] == stood.hands[seat].size()
+        and result.face_up[seat]
+          == if seat == your_seat or @is_over() {
+            stood.hands[seat]
+          } else {
+            stood.remembered[seat]
+          }
+    }
+
+  claim match @entries[at].event {
+    :passed(seat, _) if seat != your_seat and not @is_over() =>
+      result.event == :passed(seat, :untold)
+    else => result.event == @entries[at].event
+  }
 
   Entry { event, table } = @entries[at]
   is_over = @is_over()
