@@ -130,8 +130,9 @@ pub fn Game.make_opponent_move(edit self) -> Move {
   move
 }
 
-// However the hidden cards lie, and whatever will be dealt next, an opponent makes the same move
-// and is left with the same random numbers. Only the prover uses this.
+// However the hidden cards lie, whatever the log says about a pass, and whatever will be dealt
+// next, an opponent makes the same move and is left with the same random numbers. Only the prover
+// uses this.
 pub fn hidden_cards_change_no_move(edit a: Game, edit b: Game) -> ProofOnly<Bool> {
   proved require look_alike(a.round, b.round, a.round.turn) and identical(a.hunches, b.hunches)
   claim result

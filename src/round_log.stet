@@ -3,7 +3,7 @@
 import ./bounce { Dive, Flight, bounce_from }
 import ./cards { Cards, Seat, Team, seat_count }
 import ./game { is_after_move, your_seat }
-import ./round { Hands, Move, Round, gains }
+import ./round { Hands, Move, Round, gains, look_alike }
 
 // Why someone passed. An opponent's reason is untold until the round is over.
 pub type Reason = forced | chosen | untold
@@ -107,7 +107,11 @@ pub fn RoundLog.record(edit self, take event: Event, table: Round) {
 
 pub fn RoundLog.size(self) -> Size { @entries.size }
 
-fn RoundLog.is_over(self) -> Bool { @entries[@entries.size - 1].event is :ended(_) }
+fn RoundLog.is_over(self) -> Bool {
+  claim result == (@entries[@entries.size - 1].table.stage() is :won(_))
+
+  @entries[@entries.size - 1].event is :ended(_)
+}
 
 // What you may know about one event, and about the table just after it.
 pub data Line {
@@ -138,11 +142,17 @@ pub fn RoundLog.line(self, at: Size) -> Line {
           }
     }
 
+  // It has the event as it happened, apart from why an opponent passed.
   claim match @entries[at].event {
     :passed(seat, _) if seat != your_seat and not @is_over() =>
       result.event == :passed(seat, :untold)
     else => result.event == @entries[at].event
   }
+
+  // In a round under way, it stands out unless you've made a choice at it or since.
+  claim result.stands_out
+    == (not @is_over()
+      and every later in at..@entries.size { not is_your_choice(@entries[later].event) })
 
   Entry { event, table } = @entries[at]
   is_over = @is_over()
@@ -169,4 +179,34 @@ fn is_your_choice(event: Event) -> Bool {
     :passed(seat, reason) => seat == your_seat and reason is :chosen
     :dealt(_) | :thrown(_) | :swept(_, _) | :ended(_) => false
   }
+}
+
+// If two rounds have looked the same to you at every step, and aren't over, then so does each line
+// of their logs, however the hidden cards lay and whoever was forced to pass.
+pub proof fn log_gives_nothing_away(a: RoundLog, b: RoundLog, at: Size) {
+  require a.entries.size == b.entries.size and at < a.entries.size
+  require a.entries[a.entries.size - 1].table.stage() is not :won(_)
+  require every step in 0..a.entries.size {
+    look_alike(a.entries[step].table, b.entries[step].table, your_seat)
+  }
+
+  claim a.line(at) == b.line(at)
+
+  prove not a.is_over() and not b.is_over()
+  prove every step in 1..a.entries.size {
+    without_secrets(a.entries[step].event) == without_secrets(b.entries[step].event)
+  } by {
+    step_gives_nothing_away(
+      a.entries[step - 1].table,
+      a.entries[step],
+      b.entries[step - 1].table,
+      b.entries[step],
+    )
+  }
+}
+
+proof fn step_gives_nothing_away(before_a: Round, a: Entry, before_b: Round, b: Entry) {
+  require tells(a.event, before_a, a.table) and tells(b.event, before_b, b.table)
+  require look_alike(before_a, before_b, your_seat) and look_alike(a.table, b.table, your_seat)
+  claim without_secrets(a.event) == without_secrets(b.event)
 }

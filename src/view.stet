@@ -37,7 +37,17 @@ fn ask_for_room(columns: Size, rows: Size) {
   if ui.is_pressed(:char('q')) { ui.quit() }
 }
 
+spec fn is_same_moment(a: App, b: App) -> Bool {
+  identical(a.game, b.game) and a.phase == b.phase and a.ticks == b.ticks
+}
+
 fn handle_keys(edit app: App) {
+  // While the log is open, no key or timer changes the game, your pick or the animation.
+  claim if old app.bookmark is not none { is_same_moment(app, old app) }
+
+  // Nor does opening it.
+  claim if app.bookmark is not none { is_same_moment(app, old app) }
+
   if app.is_asking_to_quit {
     if ui.is_pressed(:char('y')) { ui.quit() }
     if ui.is_pressed(:char('n')) or ui.is_pressed(:escape) { app.is_asking_to_quit = false }
