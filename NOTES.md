@@ -38,8 +38,7 @@ None.
 
 ### The keys and the screen
 - Only playable teams can be picked, and your turn begins with the lightest one picked.
-- With nothing to play, you're told so for a second and then passed. Enter or p passes at once, and
-  that still counts as forced. Space runs through forced passes, to a real choice or the scores.
+- With nothing to play, Enter or p passes without the second's wait, and that still counts as forced.
 - The game waits while the log or the rules are showing, while it asks about quitting, and while
   the terminal is too small. Keys for playing do nothing until it's your turn.
 - Everything fits 80 by 24, and the line of keys offers what works. Where there's no room to spell

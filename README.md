@@ -28,10 +28,23 @@ It needs a UTF-8 terminal of at least 80 by 24.
 | ↑ ↓ | Makes the team larger or smaller |
 | Enter | Plays the team, passes if you have none, or starts the next round |
 | p | Passes |
-| Space | Skips ahead to your turn |
+| Space | Skips ahead to your next turn with something to play, or to the scores |
+| l | Opens or closes the log |
 | n | Starts a new game, after the final scores |
 | ? | Shows the rules |
 | q | Quits |
+
+When you have nothing to play, the game says so and passes for you after a second.
+
+## The log
+The log lists what has happened in a round, under the table as it stood just after the selected
+line. A • marks the lines since your last choice. Once a round is over, it shows everyone's cards.
+
+| Key | What it does |
+|-|-|
+| ↑ ↓, Page Up, Page Down | Moves by a line or a page |
+| ← → | Changes to the round before or after |
+| l or Esc | Goes back to the game, which has waited |
 
 ## The rules
 - There are four cards of each weight from 1 to 10, and everyone is dealt ten.
@@ -53,42 +66,56 @@ It needs a UTF-8 terminal of at least 80 by 24.
 Pip rushes in with light divers, Bruno loves to fling your cards back, and Marge thinks hardest.
 
 ## What's proved
-The proofs stop at the keyboard and the screen. What a key calls, and all that's drawn or said, is
-only tested.
+The proofs stop at the keyboard and the screen. Which key calls what, and all that's drawn or said,
+is only tested.
 - Everyone is dealt ten cards, and every card is always in one hand, on the board or in the pool.
 - A team may be played exactly when it's in that player's hand and outweighs everything on the
   board. Anyone may pass, unless the board is empty.
 - Only a team that's allowed is ever picked, and none is picked only if none is allowed. Picking
   changes nothing in the game, confirming plays the team that's picked, and passing plays nothing.
-  Waiting or skipping ahead never plays or passes for you.
+  Waiting or skipping ahead never plays a card for you, and passes for you only when you have
+  nothing to play.
 - The bounce throws teams from lightest to heaviest by the rule above, and they're just the ones in
   the preview, with the same landings. Playing your last cards wins exactly when the preview sends
   none back to you.
 - An opponent makes the same move however the hidden cards are shared among the other hands, and
-  whatever will be dealt next. Its random numbers are the same too, and owe nothing to the seed of
-  the deals.
+  whatever will be dealt next, and whether or not a pass was forced. Its random numbers are the same
+  too, and owe nothing to the seed of the deals.
 - A card is remembered from when it flies home until one like it is played from that hand, and
   nobody is remembered to hold a card that they don't. Every deal that an opponent imagines has
   those cards in the right hands, and fits everything else that it can see.
 - There's always a move to make, an opponent always finds one that's allowed, and every round ends.
-  From any point, skipping ahead reaches your turn or the scores, and the game can go on from there.
+  From any point, skipping ahead reaches a turn with something to play or the scores, and the game
+  can go on from there.
 - A round's score is the number of cards left in hand, and isn't changed or lost before the game is
   over. A total is the sum of those scores, the game is over after four rounds, and the lowest
   totals win.
+- A round's log has the deal, then one line for each play, pass, throw and sweep, in order, and then
+  who is out. Each line tells its step truly, including whether a pass was forced, and has the table
+  that stood just after it. No line is changed or lost until a new game. Putting a line into words,
+  and showing the round and line that you chose, are only tested.
+- Until a round is over, the lines that the log gives to the screen are the same however the hidden
+  cards lay, and whichever of your opponents' passes were forced. Once it's over, they hide nothing.
+- Opening the log changes nothing in the game, and while it's open, no key or timer changes the
+  game, your pick or the animation.
 
 ## What's only tested, or checked as it runs
 Each move is also checked against the rules as it's made.
 
 Eight whole games are played, and at each step the screen is read back and compared with the round:
 - Your hand, the board and the pool show the right cards. Your opponents' remembered cards are face
-  up, and no character or color changes if their other cards are dealt again, either then or in the
-  news or warning that comes next.
+  up, and until the scores show the rest, no character or color changes if those are dealt again,
+  either then or in the news or warning that comes next.
+- The log's words, its table and the lines that stand out match what was watched. Until the round is
+  over, no character or color of it changes with the hidden cards or the reasons for a pass.
+- A team that flies home to you leaves the news readable.
 - The line of keys offers a dive or a pass just when it's allowed.
 - The arrows show the throws that then happen, before a play, after it and during its bounce. A
   thrown team is seen to land where its cards go.
 - The words about each team that you could pick are true, including whether it wins the round.
 - Everyone's points, the table of scores and the winners match the cards that were left.
 
-Other tests cover the keys, which have to reach every play that's allowed, the animations, the
-fairness of the deal, that each round and each run has a new one, and how well the opponents play.
+Other tests cover the keys, which have to reach every play that's allowed, moving through the log,
+the wait before a forced pass, the animations, the fairness of the deal, that each round and each
+run has a new one, and how well the opponents play.
 Whole rounds are also compared with a plain model that follows each card.
