@@ -1,7 +1,11 @@
 # Notes
 
 ## Open questions
-None.
+- Should "Nobody can top it." be allowed to give away hidden cards? You asked for the words as soon
+  as a line is listed, but they'd often tell me what my opponents don't hold, and their absence what
+  they do, which rule 9 forbids. So until a round is over, a line has them only if the cards that
+  I've seen prove it, and the other lines get them when it ends. To have them all at once, rule 9
+  needs an exception.
 
 ## Rules that must always hold
 1. Every card is always in exactly one place: a hand, the board or the pool.
@@ -18,6 +22,7 @@ None.
 9. Until a round is over, its log gives away nothing that was hidden from me.
 10. Reading the log changes nothing in the game.
 11. No card is ever played for me, and I'm passed only when I have nothing to play.
+12. The log never says that nobody can top a play when somebody can.
 
 ## Other rules
 ### The game
@@ -60,4 +65,9 @@ None.
 - It shows the table as it stood just after the selected line. Until a round is over, an opponent's
   hand shows only its size and the cards remembered at that line, and their passes don't say
   whether they were forced. Once it's over, every line shows everything.
+- A play's line ends with "Nobody can top it." if none of the other three has a heavier team once
+  its bounce has finished, whatever they then do. The play that wins the round never has the words.
+- Until a round is over, a line has those words only if they'd be true however the cards that are
+  still hidden lay. That goes by your hand, the board, the pool, the sizes of the hands and every
+  card that you've seen played or fly home, so a later play can add the words to an earlier line.
 - A new game starts an empty log.
