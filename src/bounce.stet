@@ -1,5 +1,5 @@
 // The board, and what a bounce does to the teams on it.
-import ./cards { Seat, Team }
+import ./cards { Count, Diver, Seat, Team }
 
 // A team on the board, and who played it. The board is a list of these, from first to last, which
 // is also from lightest to heaviest.
@@ -53,6 +53,11 @@ pub fn preview(board: [Dive], bounce: Int) -> List<Flight> {
   }
 
   flights
+}
+
+// How many of this diver the flight puts back in this seat's hand.
+pub fn Flight.returns(self, seat: Seat, diver: Diver) -> Count {
+  if @landing is :home and @dive.owner == seat { @dive.team.count(diver) } else { 0 }
 }
 
 // Whether any of these flights puts cards back in this seat's hand.

@@ -3,7 +3,7 @@ import ./art { animal, screen_width, seat_name, short_cards_label, team_label }
 import ./bounce { Dive, Flight, bounce_from, comes_back_to, preview, top_weight }
 import ./cards { Cards, Seat, Team }
 import ./game { your_seat }
-import ./round_log { Event }
+import ./round_log { Event, Line }
 
 fn team_name(team: Team) -> Text {
   plural = animal(team.diver).plural
@@ -86,7 +86,11 @@ fn describe_flights(board: [Dive], flights: [Flight]) -> Text {
 // How many columns the words of a line in the log may take.
 pub const event_width = 72
 
-pub fn describe_event(event: Event) -> Text {
+pub fn describe_line(line: Line) -> Text {
+  describe_event(line.event) + if line.is_unbeatable { " Nobody can top it." } else { "" }
+}
+
+fn describe_event(event: Event) -> Text {
   match event {
     :dealt(leader) => "The cards are dealt. {does(leader, "lead", "leads")}."
     :played(Dive { owner, team }, bounce) => {

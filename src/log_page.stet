@@ -7,7 +7,7 @@ import ./art {
 import ./bookmark { Bookmark, page_size }
 import ./bounce { Dive }
 import ./cards { Cards, Seat, seat_count }
-import ./commentary { describe_event, event_width }
+import ./commentary { describe_line, event_width }
 import ./game { round_count }
 import ./round_log { Line, RoundLog }
 import ./seats { append_cards }
@@ -82,5 +82,5 @@ fn draw_line(edit frame: Frame, row: Int, number: Int, line: Line, is_selected: 
   frame.put(0, row, if is_selected { ">" } else { " " }, style)
   frame.append("{number}".pad_start(4), style)
   frame.append(if line.stands_out { " • " } else { "   " }, style)
-  frame.append(describe_event(line.event).pad_end(event_width), style)
+  frame.append(describe_line(line).pad_end(event_width), style)
 }

@@ -3,7 +3,7 @@ import ./helpers { cards_of, team }
 import ./cards { Diver }
 
 // Seat 0 leads, and the cards that nobody holds are in the pool.
-fn round_with(divers: [List<Diver>; seat_count]) -> Round {
+pub fn round_with(divers: [List<Diver>; seat_count]) -> Round {
   var pool = Cards.full_deck(), hands: Hands = [Cards {}; seat_count]
   for seat, hand in divers {
     hands[seat] = cards_of(hand)

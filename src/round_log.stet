@@ -1,7 +1,7 @@
 // The log of one round: each thing that has happened, and the table as it stood just after.
 // Other modules can only read it as `Line`s, which leave out what's still hidden from you.
-import ./bounce { Dive, Flight, bounce_from }
-import ./cards { Cards, Seat, Team, seat_count }
+import ./bounce { Dive, Flight, bounce_from, comes_back_to, preview }
+import ./cards { Cards, Seat, Team, heaviest_diver, seat_count }
 import ./game { is_after_move, your_seat }
 import ./round { Hands, Move, Round, gains, look_alike }
 
@@ -117,6 +117,7 @@ fn RoundLog.is_over(self) -> Bool {
 pub data Line {
   event: Event,
   stands_out: Bool,
+  is_unbeatable: Bool,
   face_up: Hands,
   hand_sizes: [Int; seat_count],
   remembered: Hands,
@@ -161,12 +162,34 @@ pub fn RoundLog.line(self, at: Size) -> Line {
   Line {
     event: if is_over { event } else { without_secrets(event) },
     stands_out: not is_over and not @entries[at..].any(entry => is_your_choice(entry.event)),
+    is_unbeatable: is_over and @is_unbeatable(at),
     face_up,
     hand_sizes: table.hand_sizes(),
     remembered: table.remembered,
     board: table.board,
     pool: table.pool,
   }
+}
+
+// Whether this line is a play that doesn't win the round, and that none of the other three can top
+// once its bounce has finished.
+fn RoundLog.is_unbeatable(self, at: Size) -> Bool {
+  require at < @size()
+
+  Entry { event, table } = @entries[at]
+  :played(Dive { owner, team }, _) = event else return false
+  flights = preview(table.board, table.bounce)
+  if table.hands[owner].size() == 0 and not comes_back_to(owner, flights) { return false }
+
+  for seat in 0..seat_count {
+    if seat == owner { continue }
+    for diver in 1..heaviest_diver + 1 {
+      count = table.hands[seat].count(diver) + flights.sum(flight => flight.returns(seat, diver))
+      if diver * count > team.weight() { return false }
+    }
+  }
+
+  true
 }
 
 fn without_secrets(event: Event) -> Event {

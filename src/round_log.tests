@@ -1,7 +1,8 @@
 import random { Rng }
 import ./app { App }
+import ./cards { Diver }
 import ./helpers { cards_of, team }
-import ./round { reshuffle_round }
+import ./round { reshuffle_round, round_with }
 
 // The same log as far as you could tell at the time, with other hidden cards and reasons.
 pub fn reshuffle_log(take log: RoundLog, edit rng: Rng) -> RoundLog {
@@ -132,4 +133,62 @@ test "an opponent's hidden cards and reasons are left out until the round is ove
   finish_round(edit app)
   expect app.game.log.line(9).event == :passed(1, :forced)
   expect app.game.log.line(0).face_up == App.new(1).game.round.hands
+}
+
+// The log of a round in which you lead and these moves are made, with all that they set off.
+fn log_after(hands: [List<Diver>; seat_count], moves: [Move]) -> RoundLog {
+  var table = round_with(hands)
+  var log = RoundLog.new(table)
+  for move in moves {
+    event = event_of(table, move)
+    table.make(move)
+    log.record(event, table)
+    while table.stage() is :bouncing(flight) {
+      table.throw_next()
+      log.record(:thrown(flight), table)
+    }
+
+    if table.stage() is :sweeping {
+      pile = table.board
+      table.sweep()
+      log.record(:swept(pile, table.turn), table)
+    }
+  }
+
+  log
+}
+
+fn RoundLog.unbeatable_plays(self) -> List<Dive> {
+  List.filled_by(@size(), at => @line(at)).filter(line => line.is_unbeatable).map(line => {
+    :played(play, _) = line.event else panic("only a play can be unbeatable")
+    play
+  })
+}
+
+test "cards that a play flings home count against it" {
+  // Pip plays a 3 on the empty board, and Bruno's 9 flings it home. Bruno later goes out with a 1.
+  threes = each(3, 4)
+  passes = List.filled(3, Move.pass)
+  moves = [Move.dive(team(2)), :dive(team(4))]
+    + passes
+    + [:dive(team(3)), :dive(team(9))]
+    + passes
+    + [:dive(team(1))]
+  log = log_after([[2, 5], List.filled(threes, 3) + [4], [1, 9], [8]], moves)
+  expect log.is_over()
+  expect log.unbeatable_plays() == if threes == 4 { [] } else { [dive(2, 9)] }
+}
+
+test "cards that a play throws into the pool don't count against it" {
+  moves: List<Move> = [:dive(team(4)), :dive(team(9)), :pass, :pass, :pass, :dive(team(1))]
+  log = log_after([[4, 4, 4], [1, 9], [2], [2]], moves)
+  expect log.is_over() and log.unbeatable_plays() == [dive(1, 9)]
+}
+
+test "a hand's last play is unbeatable if it doesn't win, since its own cards fly back" {
+  passes = List.filled(3, Move.pass)
+  moves =
+    [Move.dive(team(2)), :dive(team(3)), :pass, :pass, :dive(team(7))] + passes + [:dive(team(2))]
+  log = log_after([[2, 7], [3, 1], [1], [1]], moves)
+  expect log.is_over() and log.unbeatable_plays() == [dive(0, 7)]
 }

@@ -335,7 +335,8 @@ fn told(tables: [Round], at: Int, is_over: Bool) -> Text {
   if now.board.size > before.board.size {
     team = now.board[before.board.size].team
     bounce = before.board.last().map(top => ", bounce {team.weight() - top.team.weight()}") else ""
-    return "{with_verb(before.turn, "play", "s")} {spelled(team)}, weighing {team.weight()}{bounce}."
+    remark = if is_over and nobody_can_top(now) { " Nobody can top it." } else { "" }
+    return "{with_verb(before.turn, "play", "s")} {spelled(team)}, weighing {team.weight()}{bounce}.{remark}"
   }
 
   if now.board.is_empty() {
@@ -357,6 +358,16 @@ fn told(tables: [Round], at: Int, is_over: Bool) -> Text {
   passes = with_verb(before.turn, "pass", "es")
   if before.turn != 0 and not is_over { return "{passes}." }
   if had_a_play(before) { "{passes} by choice." } else { "{passes}, forced, with nothing to play." }
+}
+
+// Lets the bounce of the play that has just been made finish, and looks in the other three hands.
+fn nobody_can_top(take table: Round) -> Bool {
+  play = table.board[table.board.size - 1]
+  while table.stage() is :bouncing(_) { table.throw_next() }
+  table.stage() is not :won(_)
+    and [0, 1, 2, 3].all(
+      seat => seat == play.owner or table.hands[seat].teams_over(play.team.weight()).is_empty()
+    )
 }
 
 fn with_verb(seat: Int, verb: Str, ending: Str) -> Text {

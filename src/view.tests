@@ -573,3 +573,63 @@ test "the line of keys offers the log, and in the log just the keys that do some
     expect player.read().key_line() == "{offered}l or Esc close  ? rules  q quit"
   }
 }
+
+// You always play the team that's picked at first, and then open the log at the scores.
+fn reading_first_round(seed: u64) -> Player {
+  var player = Player(seed)
+  while player.app.phase is not :scores { player.press("\r ") }
+  player.press("l")
+  player
+}
+
+fn Player.words_of(edit self, number: Int) -> Text {
+  @select(number)
+  @selected()
+}
+
+// The numbers of the lines that say so, up to the selected one.
+fn Player.said_unbeatable(edit self) -> List<Int> {
+  List
+    .filled_by(@place().1, at => at + 1)
+    .filter(number => @words_of(number).ends_with(". Nobody can top it."))
+}
+
+test "the log says which plays nobody could top, and still does in the next round" {
+  var player = reading_first_round(1)
+  expect player.place() == (1, 54) and player.said_unbeatable() == [6, 23, 33, 44]
+  expect player.words_of(6).starts_with("Marge plays 9+9+9,")
+  expect player.words_of(33).starts_with("You play 8+8,")
+  expect player.words_of(44) == "Pip plays 6+6, weighing 12, bounce 3. Nobody can top it."
+
+  // Your own 8+8 only equals this one.
+  expect player.words_of(23).starts_with("Marge plays 8+8,")
+  expect player.read().logged_table()[0].contains(" 8 8")
+
+  player.press("l\rl" + left)
+  expect player.app.game.round_number() == 2
+  expect player.place() == (1, 54) and player.said_unbeatable() == [6, 23, 33, 44]
+}
+
+test "an equal team doesn't top a play, and nor does one that its own player holds" {
+  var player = reading_first_round(5)
+  words = player.words_of(7)
+  expect words.starts_with("You play 6+6+6,") and words.ends_with(". Nobody can top it.")
+  hands = player.read().logged_table()
+  expect hands[0].contains(" 10 10 10") and hands[3].contains(" 9 9")
+}
+
+test "a play that could have been topped isn't called unbeatable, though everyone passed" {
+  var player = reading_first_round(4)
+  words = player.words_of(8)
+  expect words.starts_with("You play 8+8,") and not words.contains("Nobody")
+  hands = player.read().logged_table()
+  expect hands[1].contains(" 10 10") and hands[2].contains(" 9 9")
+}
+
+test "nor is the play that wins the round" {
+  var player = reading_first_round(4)
+  words = player.words_of(60)
+  expect words.starts_with("Bruno plays 7+7,") and not words.contains("Nobody")
+  expect player.app.game.round.stage() == :won(2)
+  expect player.app.game.round.hands.all(hand => hand.teams_over(10).is_empty())
+}
