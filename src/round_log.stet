@@ -1,7 +1,7 @@
 // The log of one round: each thing that has happened, and the table as it stood just after.
 // Other modules can only read it as `Line`s, which leave out what's still hidden from you.
 import ./bounce { Dive, Flight, bounce_from, comes_back_to, preview }
-import ./cards { Cards, Seat, Team, heaviest_diver, seat_count }
+import ./cards { Cards, Diver, Seat, Team, heaviest_diver, seat_count }
 import ./game { is_after_move, your_seat }
 import ./round { Hands, Move, Round, gains, look_alike }
 
@@ -162,7 +162,7 @@ pub fn RoundLog.line(self, at: Size) -> Line {
   Line {
     event: if is_over { event } else { without_secrets(event) },
     stands_out: not is_over and not @entries[at..].any(entry => is_your_choice(entry.event)),
-    is_unbeatable: is_over and @is_unbeatable(at),
+    is_unbeatable: @is_unbeatable(at),
     face_up,
     hand_sizes: table.hand_sizes(),
     remembered: table.remembered,
@@ -171,8 +171,8 @@ pub fn RoundLog.line(self, at: Size) -> Line {
   }
 }
 
-// Whether this line is a play that doesn't win the round, and that none of the other three can top
-// once its bounce has finished.
+// Whether this line is a play that doesn't win the round, and that you can be sure none of the
+// other three can top once its bounce has finished.
 fn RoundLog.is_unbeatable(self, at: Size) -> Bool {
   require at < @size()
 
@@ -184,12 +184,32 @@ fn RoundLog.is_unbeatable(self, at: Size) -> Bool {
   for seat in 0..seat_count {
     if seat == owner { continue }
     for diver in 1..heaviest_diver + 1 {
-      count = table.hands[seat].count(diver) + flights.sum(flight => flight.returns(seat, diver))
+      count = @most_held(at, seat, diver) + flights.sum(flight => flight.returns(seat, diver))
       if diver * count > team.weight() { return false }
     }
   }
 
   true
+}
+
+// The most of this diver that this seat might have held just after this line, for all that you know
+// by now. Until the round is over, going by the real hands would give their hidden cards away.
+fn RoundLog.most_held(self, at: Size, seat: Seat, diver: Diver) -> Int {
+  require at < @size()
+
+  if @is_over() { return @entries[at].table.hands[seat].count(diver) }
+
+  most_now = @entries[@entries.size - 1].table.sight_of(your_seat).most_held(seat, diver)
+  most_now - @entries[at + 1..].sum(entry => gain_from(entry.event, seat, diver))
+}
+
+// How many of this diver the event put into this seat's hand, or minus how many it took out.
+fn gain_from(event: Event, seat: Seat, diver: Diver) -> Int {
+  match event {
+    :played(dive, _) => if dive.owner == seat { -dive.team.count(diver) } else { 0 }
+    :thrown(flight) => flight.returns(seat, diver)
+    :dealt(_) | :passed(_, _) | :swept(_, _) | :ended(_) => 0
+  }
 }
 
 fn without_secrets(event: Event) -> Event {

@@ -192,3 +192,31 @@ test "a hand's last play is unbeatable if it doesn't win, since its own cards fl
   log = log_after([[2, 7], [3, 1], [1], [1]], moves)
   expect log.is_over() and log.unbeatable_plays() == [dive(0, 7)]
 }
+
+test "until a round is over, a play isn't called unbeatable if hidden cards might top it" {
+  // You can't tell whether the two 6s that you don't see are in one hand.
+  hands: [List<Diver>; seat_count] =
+    each([[1, 10], [6, 6], [2, 3], [4, 5]], [[1, 10], [2, 6], [3, 6], [4, 5]])
+  log = log_after(hands, [:dive(team(10))])
+  expect not log.is_over() and log.unbeatable_plays() == []
+}
+
+test "a play is called unbeatable at once if no other hand has room for a heavier team" {
+  expect log_after([[1, 10], [6], [6], [6]], [:dive(team(10))]).unbeatable_plays() == [dive(0, 10)]
+  expect log_after([[1, 2], [6, 6, 6, 7], [3], [6]], [:dive(team(2)), :dive(team(7))])
+      .unbeatable_plays()
+    == [dive(1, 7)]
+}
+
+test "a card that's played later can show that an earlier play was unbeatable" {
+  hands: [List<Diver>; seat_count] = [[1, 2, 10], [2, 6], [3, 6], [4, 5]]
+  moves: List<Move> = [:dive(team(10)), :pass, :pass, :pass, :dive(team(1))]
+  expect log_after(hands, moves).unbeatable_plays() == []
+
+  // If Pip plays a 6, nobody can top that, but Pip may have held both 6s when you played the 10.
+  expect log_after(hands, moves + [:dive(team(6))]).unbeatable_plays() == [dive(1, 6)]
+
+  // Once all three have shown some other card, nobody can have held both.
+  shown: List<Move> = [:dive(team(2)), :dive(team(3)), :dive(team(4))]
+  expect log_after(hands, moves + shown).unbeatable_plays() == [dive(0, 10)]
+}

@@ -335,7 +335,7 @@ fn told(tables: [Round], at: Int, is_over: Bool) -> Text {
   if now.board.size > before.board.size {
     team = now.board[before.board.size].team
     bounce = before.board.last().map(top => ", bounce {team.weight() - top.team.weight()}") else ""
-    remark = if is_over and nobody_can_top(now) { " Nobody can top it." } else { "" }
+    remark = if is_sure_to_stand(tables, at, is_over) { " Nobody can top it." } else { "" }
     return "{with_verb(before.turn, "play", "s")} {spelled(team)}, weighing {team.weight()}{bounce}.{remark}"
   }
 
@@ -360,14 +360,42 @@ fn told(tables: [Round], at: Int, is_over: Bool) -> Text {
   if had_a_play(before) { "{passes} by choice." } else { "{passes}, forced, with nothing to play." }
 }
 
-// Lets the bounce of the play that has just been made finish, and looks in the other three hands.
-fn nobody_can_top(take table: Round) -> Bool {
+// Lets the bounce of the play at this table finish, and looks in the other three hands. Until the
+// round is over, an opponent may first swap cards that you've never seen with the other two.
+fn is_sure_to_stand(tables: [Round], at: Int, is_over: Bool) -> Bool {
+  var table = copy tables[at]
   play = table.board[table.board.size - 1]
   while table.stage() is :bouncing(_) { table.throw_next() }
-  table.stage() is not :won(_)
-    and [0, 1, 2, 3].all(
-      seat => seat == play.owner or table.hands[seat].teams_over(play.team.weight()).is_empty()
-    )
+  if table.stage() is :won(_) { return false }
+
+  latest = tables[tables.size - 1]
+  for seat in 0..4 {
+    if seat == play.owner { continue }
+    for diver in 1..=10 {
+      var count = Int(table.hands[seat].count(diver))
+      if seat != 0 and not is_over {
+        to_give = never_seen(latest, seat).count(card => card != diver)
+        to_take = [1, 2, 3]
+          .filter(other => other != seat)
+          .sum(other => never_seen(latest, other).count(card => card == diver))
+        count += min(to_give, to_take)
+      }
+
+      if diver * count > play.team.weight() { return false }
+    }
+  }
+
+  true
+}
+
+// The cards in this hand that you didn't watch fly into it.
+fn never_seen(table: Round, seat: Int) -> List<Int> {
+  var cards = List<Int>()
+  for at, count in table.hands[seat].counts {
+    cards.grow_by(count - table.remembered[seat].counts[at], at + 1)
+  }
+
+  cards
 }
 
 fn with_verb(seat: Int, verb: Str, ending: Str) -> Text {

@@ -1,7 +1,7 @@
 // What one player can know about a round.
 part of round
 
-// All that the player whose turn it is can see or remember.
+// All that one player can see or remember.
 pub type Sight {
   pub readonly seat: Seat,
   // This player's whole hand, and the cards that were seen to fly back into each of the others.
@@ -49,6 +49,7 @@ pub spec fn Sight.allows(self, move: Move) -> Bool {
   }
 }
 
+// The sight of the player whose turn it is.
 pub fn Round.sight(self) -> Sight {
   claim if @stage() is :choosing {
     result.is_choosing() and every move: Move { result.allows(move) == @allows(move) }
@@ -59,10 +60,14 @@ pub fn Round.sight(self) -> Sight {
     result.known[seat] == if seat == @turn { @hands[seat] } else { @remembered[seat] }
   }
 
+  @sight_of(@turn)
+}
+
+pub fn Round.sight_of(self, viewer: Seat) -> Sight {
   var known = @remembered
-  known[@turn] = @hands[@turn]
+  known[viewer] = @hands[viewer]
   Sight {
-    seat: @turn,
+    seat: viewer,
     known,
     hand_sizes: @hand_sizes(),
     remembered: @remembered,
@@ -112,6 +117,12 @@ fn Sight.unseen(self) -> Cards {
   }
 
   unseen
+}
+
+// The most of this diver that this seat's hand might have, however the unseen cards lie.
+pub fn Sight.most_held(self, seat: Seat, diver: Diver) -> Int {
+  room = @hand_sizes[seat] - @known[seat].size()
+  @known[seat].count(diver) + min(room, @unseen().count(diver))
 }
 
 // Guesses at the whole round, by dealing the unseen cards at random among the other hands.

@@ -633,3 +633,27 @@ test "nor is the play that wins the round" {
   expect player.app.game.round.stage() == :won(2)
   expect player.app.game.round.hands.all(hand => hand.teams_over(10).is_empty())
 }
+
+test "in a round under way, a line says so at once if the cards that you see prove it" {
+  var player = Player(26)
+  player.press("\r l")
+  expect not player.app.game.is_round_over() and player.place() == (1, 13)
+  expect player.said_unbeatable() == [7]
+  expect player.words_of(7) == "Marge plays 9+9+9+9, weighing 36, bounce 24. Nobody can top it."
+
+  // It's there while the team is still in the air.
+  var watcher = Player(26)
+  watcher.press("\r")
+  while watcher.app.game.log.size() < 7 { watcher.wait_one_tick() }
+  watcher.press("l")
+  expect watcher.app.phase is :diving(_) and watcher.selected() == player.words_of(7)
+}
+
+test "a line waits to say so if that would give away hidden cards" {
+  // For all that you know, Pip or Bruno has the other three 10s.
+  var player = after("\r l")
+  expect player.words_of(6) == "Marge plays 9+9+9, weighing 27, bounce 20."
+
+  player = reading_first_round(1)
+  expect player.words_of(6) == "Marge plays 9+9+9, weighing 27, bounce 20. Nobody can top it."
+}
