@@ -1,9 +1,11 @@
 // The log of one round: each thing that has happened, and the table as it stood just after.
 // Other modules can only read it as `Line`s, which leave out what's still hidden from you.
+part unbeatable
+
 import ./bounce { Dive, Flight, bounce_from, comes_back_to, preview }
-import ./cards { Cards, Diver, Seat, Team, heaviest_diver, seat_count }
+import ./cards { Cards, Diver, Seat, Team, seat_count }
 import ./game { is_after_move, your_seat }
-import ./round { Hands, Move, Round, gains, look_alike }
+import ./round { Hands, Move, Round, gains, look_alike, most_held_is_enough }
 
 // Why someone passed. An opponent's reason is untold until the round is over.
 pub type Reason = forced | chosen | untold
@@ -155,6 +157,11 @@ pub fn RoundLog.line(self, at: Size) -> Line {
     == (not @is_over()
       and every later in at..@entries.size { not is_your_choice(@entries[later].event) })
 
+  // It calls a play unbeatable only if that's so, and once the round is over, whenever it is.
+  claim result.is_unbeatable == @looks_unbeatable(at)
+  claim if result.is_unbeatable { @is_really_unbeatable(at) }
+  claim if @is_over() and @is_really_unbeatable(at) { result.is_unbeatable }
+
   Entry { event, table } = @entries[at]
   is_over = @is_over()
   var face_up = if is_over { table.hands } else { table.remembered }
@@ -168,47 +175,6 @@ pub fn RoundLog.line(self, at: Size) -> Line {
     remembered: table.remembered,
     board: table.board,
     pool: table.pool,
-  }
-}
-
-// Whether this line is a play that doesn't win the round, and that you can be sure none of the
-// other three can top once its bounce has finished.
-fn RoundLog.is_unbeatable(self, at: Size) -> Bool {
-  require at < @size()
-
-  Entry { event, table } = @entries[at]
-  :played(Dive { owner, team }, _) = event else return false
-  flights = preview(table.board, table.bounce)
-  if table.hands[owner].size() == 0 and not comes_back_to(owner, flights) { return false }
-
-  for seat in 0..seat_count {
-    if seat == owner { continue }
-    for diver in 1..heaviest_diver + 1 {
-      count = @most_held(at, seat, diver) + flights.sum(flight => flight.returns(seat, diver))
-      if diver * count > team.weight() { return false }
-    }
-  }
-
-  true
-}
-
-// The most of this diver that this seat might have held just after this line, for all that you know
-// by now. Until the round is over, going by the real hands would give their hidden cards away.
-fn RoundLog.most_held(self, at: Size, seat: Seat, diver: Diver) -> Int {
-  require at < @size()
-
-  if @is_over() { return @entries[at].table.hands[seat].count(diver) }
-
-  most_now = @entries[@entries.size - 1].table.sight_of(your_seat).most_held(seat, diver)
-  most_now - @entries[at + 1..].sum(entry => gain_from(entry.event, seat, diver))
-}
-
-// How many of this diver the event put into this seat's hand, or minus how many it took out.
-fn gain_from(event: Event, seat: Seat, diver: Diver) -> Int {
-  match event {
-    :played(dive, _) => if dive.owner == seat { -dive.team.count(diver) } else { 0 }
-    :thrown(flight) => flight.returns(seat, diver)
-    :dealt(_) | :passed(_, _) | :swept(_, _) | :ended(_) => 0
   }
 }
 
@@ -246,6 +212,14 @@ pub proof fn log_gives_nothing_away(a: RoundLog, b: RoundLog, at: Size) {
       b.entries[step],
     )
   }
+
+  prove every seat: Seat {
+    every team: Team { a.might_have(at, seat, team) == b.might_have(at, seat, team) }
+  } by {
+    might_have_gives_nothing_away(a, b, at, seat, team)
+  }
+
+  prove a.looks_unbeatable(at) == b.looks_unbeatable(at)
 }
 
 proof fn step_gives_nothing_away(before_a: Round, a: Entry, before_b: Round, b: Entry) {

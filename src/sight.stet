@@ -96,6 +96,23 @@ pub proof fn hidden_cards_are_unseen(a: Round, b: Round) {
   claim a.sight() == b.sight()
 }
 
+// Nobody holds more of a diver than another player can tell that they might.
+pub proof fn most_held_is_enough(round: Round, viewer: Seat, seat: Seat, diver: Diver) {
+  claim round.hands[seat].count(diver) <= round.sight_of(viewer).most_held(seat, diver)
+
+  sight = round.sight_of(viewer)
+  part_leaves_room(sight.known[seat], round.hands[seat], diver)
+  prove round.hands[seat].count(diver) - sight.known[seat].count(diver)
+      <= held(round.hands, diver) - held(sight.known, diver) by {
+    cases seat
+  }
+}
+
+proof fn part_leaves_room(part: Cards, whole: Cards, diver: Diver) {
+  require every other: Diver { part.count(other) <= whole.count(other) }
+  claim whole.count(diver) - part.count(diver) <= whole.size() - part.size() by { cases diver }
+}
+
 // The cards that are somewhere in the other hands, though this player can't tell whose.
 fn Sight.unseen(self) -> Cards {
   claim every diver: Diver {
@@ -121,6 +138,9 @@ fn Sight.unseen(self) -> Cards {
 
 // The most of this diver that this seat's hand might have, however the unseen cards lie.
 pub fn Sight.most_held(self, seat: Seat, diver: Diver) -> Int {
+  claim never panics
+  claim terminates
+
   room = @hand_sizes[seat] - @known[seat].size()
   @known[seat].count(diver) + min(room, @unseen().count(diver))
 }
