@@ -102,15 +102,11 @@ pub proof fn most_held_is_enough(round: Round, viewer: Seat, seat: Seat, diver: 
 
   sight = round.sight_of(viewer)
   part_leaves_room(sight.known[seat], round.hands[seat], diver)
-  prove round.hands[seat].count(diver) - sight.known[seat].count(diver)
-      <= held(round.hands, diver) - held(sight.known, diver) by {
-    cases seat
-  }
 }
 
 proof fn part_leaves_room(part: Cards, whole: Cards, diver: Diver) {
   require every other: Diver { part.count(other) <= whole.count(other) }
-  claim whole.count(diver) - part.count(diver) <= whole.size() - part.size() by { cases diver }
+  claim whole.count(diver) - part.count(diver) <= whole.size() - part.size()
 }
 
 // The cards that are somewhere in the other hands, though this player can't tell whose.
