@@ -40,6 +40,11 @@ When you have nothing to play, the game says so and passes for you after a secon
 The log lists what has happened in a round, under the table as it stood just after the selected
 line. A • marks the lines since your last choice. Once a round is over, it shows everyone's cards.
 
+A play's line ends with "Nobody can top it." when none of the other three has a heavier team once
+its bounce has finished, unless it wins the round. The log gives away no hidden cards, so during a
+round the words appear as soon as the cards that you've seen prove them. The rest appear when the
+round is over.
+
 | Key | What it does |
 |-|-|
 | ↑ ↓, Page Up, Page Down | Moves by a line or a page |
@@ -92,8 +97,11 @@ is only tested.
   totals win.
 - A round's log has the deal, then one line for each play, pass, throw and sweep, in order, and then
   who is out. Each line tells its step truly, including whether a pass was forced, and has the table
-  that stood just after it. No line is changed or lost until a new game. Putting a line into words,
-  and showing the round and line that you chose, are only tested.
+  that stood just after it. No step or table is changed or lost until a new game. Putting a line
+  into words, and showing the round and line that you chose, are only tested.
+- The log says that nobody can top a play only if none of the other three has a heavier team once
+  its bounce has finished, and the play doesn't win the round. Once the round is over, it says so of
+  every such play. That it says so sooner, whenever the cards you've seen prove it, is only tested.
 - Until a round is over, the lines that the log gives to the screen are the same however the hidden
   cards lay, and whichever of your opponents' passes were forced. Once it's over, they hide nothing.
 - Opening the log changes nothing in the game, and while it's open, no key or timer changes the
