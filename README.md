@@ -71,39 +71,42 @@ round is over.
 Pip rushes in with light divers, Bruno loves to fling your cards back, and Marge thinks hardest.
 
 ## What's proved
-The proofs stop at the keyboard and the screen. Which key calls what, and all that's drawn or said,
-is only tested.
+These proofs are about the game behind the screen. What each key does, and how things are drawn and
+worded, is only tested. That includes showing the round and line that you chose in the log.
+
+The game:
 - Everyone is dealt ten cards, and every card is always in one hand, on the board or in the pool.
-- A team may be played exactly when it's in that player's hand and outweighs everything on the
-  board. Anyone may pass, unless the board is empty.
-- Only a team that's allowed is ever picked, and none is picked only if none is allowed. Picking
-  changes nothing in the game, confirming plays the team that's picked, and passing plays nothing.
-  Waiting or skipping ahead never plays a card for you, and passes for you only when you have
+- On their turn, a player may play exactly those teams in their hand that outweigh everything on the
+  board. They may pass, unless the board is empty.
+- The team that's picked is always one that you may play, and there's one picked whenever you can
+  play. Picking changes nothing in the game, confirming plays that team, and passing plays nothing.
+- Waiting or skipping ahead never plays a card for you, and passes for you only when you have
   nothing to play.
-- The bounce throws teams from lightest to heaviest by the rule above, and they're just the ones in
-  the preview, with the same landings. Playing your last cards wins exactly when the preview sends
-  none back to you.
-- An opponent makes the same move however the hidden cards are shared among the other hands, and
-  whatever will be dealt next, and whether or not a pass was forced. Its random numbers are the same
-  too, and owe nothing to the seed of the deals.
-- A card is remembered from when it flies home until one like it is played from that hand, and
-  nobody is remembered to hold a card that they don't. Every deal that an opponent imagines has
-  those cards in the right hands, and fits everything else that it can see.
-- There's always a move to make, an opponent always finds one that's allowed, and every round ends.
-  From any point, skipping ahead reaches a turn with something to play or the scores, and the game
-  can go on from there.
+- The bounce throws teams from lightest to heaviest by the rule above, exactly as previewed. Playing
+  your last cards wins exactly when the preview sends none back to you.
+- The game can't get stuck. There's always a move to make, an opponent always finds one that's
+  allowed, and every round ends. Skipping ahead always reaches the scores, or a turn where you have
+  something to play.
 - A round's score is the number of cards left in hand, and isn't changed or lost before the game is
-  over. A total is the sum of those scores, the game is over after four rounds, and the lowest
-  totals win.
+  over. After four rounds, whoever has the lowest total wins.
+
+Your opponents:
+- They can't cheat. An opponent's move doesn't depend on who holds the cards that it can't see, on
+  what will be dealt next, or on whether a pass was forced. Its random numbers owe nothing to the
+  deals either.
+- A card is remembered from when it flies home until one like it is played from that hand, and
+  nobody is remembered to hold a card that they don't.
+- An opponent plans by guessing at the other hands. Every guess fits all that it sees and remembers.
+
+The log:
 - A round's log has the deal, then one line for each play, pass, throw and sweep, in order, and then
-  who is out. Each line tells its step truly, including whether a pass was forced, and has the table
-  that stood just after it. No step or table is changed or lost until a new game. Putting a line
-  into words, and showing the round and line that you chose, are only tested.
-- The log says that nobody can top a play only if none of the other three has a heavier team once
-  its bounce has finished, and the play doesn't win the round. Once the round is over, it says so of
-  every such play. That it says so sooner, whenever the cards you've seen prove it, is only tested.
-- Until a round is over, the lines that the log gives to the screen are the same however the hidden
-  cards lay, and whichever of your opponents' passes were forced. Once it's over, they hide nothing.
+  who is out. Each line records what really happened, including whether a pass was forced, and the
+  table as it stood just after. That record isn't changed or lost until a new game.
+- A play is marked "Nobody can top it." only if none of the other three has a heavier team once its
+  bounce has finished, and it doesn't win the round. Once the round is over, every such play is
+  marked. That it's marked sooner, whenever the cards you've seen prove it, is only tested.
+- Until a round is over, its log gives away neither who holds the hidden cards nor which of your
+  opponents' passes were forced. Once it's over, the log hides nothing.
 - Opening the log changes nothing in the game, and while it's open, no key or timer changes the
   game, your pick or the animation.
 
