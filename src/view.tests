@@ -78,6 +78,22 @@ test "a digit picks its diver, and then adds to the team" {
   expect after("777").app.picked() == team(7)
 }
 
+test "the first press of a digit picks one card, though the turn began with that diver picked" {
+  expect after("2").app.picked() == team(2)
+  expect after("22").app.picked() == team(2, 2)
+  expect after("222").app.picked() == team(2)
+  expect after("2\r").app.game.round.board == [Dive { owner: 0, team: team(2) }]
+  expect after("2ll2\r").app.game.round.board == [Dive { owner: 0, team: team(2, 2) }]
+}
+
+test "a pick that an arrow made doesn't count as a press of its digit" {
+  var player = Player()
+  for (keys, size) in [(right.repeat(3), 1), ("7", 1), ("7", 2), (down, 1), ("7", 1)] {
+    player.press(keys)
+    expect player.app.picked() == team(7, size)
+  }
+}
+
 test "a key that can't be obeyed says why" {
   expect after("3").screen.contains("You have no Otters.") and after("3").app.picked() == team(2)
   expect after("p").screen.contains("The board is empty, so you have to play.")
