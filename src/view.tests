@@ -1,7 +1,7 @@
 // A Session runs the view with no terminal.
 import random
 import ./bounce { Dive }
-import ./cards { Team }
+import ./cards { Diver, Team }
 import ./helpers { cards_of, team }
 import ./reader { Screen }
 
@@ -134,6 +134,53 @@ test "on each turn, the digits reach just the teams that are allowed, and so do 
     allowed = Set.of(player.app.game.round.playable_teams())
     expect player.picks(arrows) == allowed and player.picks(digits) == allowed
     player.press("\r ")
+  }
+}
+
+// The sizes of this diver's teams that you may play, from the smallest.
+fn Player.sizes_allowed(self, diver: Diver) -> List<Int> {
+  if @app.phase is not :your_turn(_) { return [] }
+  [1, 2, 3, 4].filter(size => @app.game.round.allows(:dive(team(diver, size))))
+}
+
+test "a digit picks its smallest team, or the next size if it made this turn's pick" (seed: u64) {
+  set_time_limit(120s)
+
+  // The last two press a digit behind the log and the rules.
+  other_keys: List<Text> = [up, down, left, right, "\r", "p", " ", "\r ", "l2l", "?7?"]
+  var player = Player(seed), rng = random.new(seed), picked_by: Int? = none
+  for _ in 0..300 {
+    (before, lines_before) = (player.app.picked(), player.app.game.log.size())
+    if rng.below(2) == 0 {
+      player.press(other_keys[rng.below(other_keys.size)])
+      player.wait_one_tick()
+      if player.app.picked() != before or player.app.game.log.size() != lines_before {
+        picked_by = none
+      }
+
+      continue
+    }
+
+    diver = if before is some(picked) and rng.below(2) == 0 {
+      picked.diver
+    } else {
+      1 + rng.below(10)
+    }
+
+    sizes = player.sizes_allowed(diver)
+    player.press("{diver % 10}")
+    if sizes.is_empty() {
+      expect player.app.picked() == before
+    } else {
+      size = if picked_by == diver {
+        sizes.first_where(larger => larger > (before?.size else 0))
+      } else {
+        none
+      }
+
+      expect player.app.picked() == team(diver, size else sizes[0])
+      picked_by = diver
+    }
   }
 }
 
