@@ -23,6 +23,8 @@
 10. Reading the log changes nothing in the game.
 11. No card is ever played for me, and I'm passed only when I have nothing to play.
 12. The log never says that nobody can top a play when somebody can.
+13. A digit that didn't make the present pick always picks its diver's smallest playable team, and
+    every allowed play can be picked.
 
 ## Other rules
 ### The game
@@ -43,6 +45,9 @@
 
 ### The keys and the screen
 - Only playable teams can be picked, and your turn begins with the lightest one picked.
+- A digit goes on to the next size only if it made the present pick, in this turn. A key that leaves
+  the pick alone, such as l, a refused digit or an arrow that can't move, makes no difference between
+  two presses.
 - With nothing to play, Enter or p passes without the second's wait, and that still counts as forced.
 - The game waits while the log or the rules are showing, while it asks about quitting, and while
   the terminal is too small. Keys for playing do nothing until it's your turn.

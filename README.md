@@ -24,7 +24,7 @@ It needs a UTF-8 terminal of at least 80 by 24.
 
 | Key | What it does |
 |-|-|
-| ← →, or 1 to 9 and 0 for 10 | Picks a diver. The same digit again adds another to the team |
+| ← →, or 1 to 9 and 0 for 10 | Picks a diver's smallest playable team. The same digit again goes on to the next size, and from the largest back to the smallest |
 | ↑ ↓ | Makes the team larger or smaller |
 | Enter | Plays the team, passes if you have none, or starts the next round |
 | p | Passes |

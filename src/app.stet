@@ -36,6 +36,8 @@ pub type App {
   pub readonly game: Game,
   pub readonly phase: Phase = :thinking,
   pub readonly ticks: Size = 0,
+  // Whether you made the present pick by giving its diver's number.
+  pub readonly is_picked_by_number: Bool = false,
   // What each seat last did, since the board was cleared.
   pub readonly last_moves: [Move?; seat_count] = [none; seat_count],
   // The latest thing that happened.
@@ -94,7 +96,9 @@ pub fn App.new(seed: u64) -> App {
   app
 }
 
-fn App.begin(edit self, phase: Phase) { (@phase, @ticks, @warning) = (phase, 0, "") }
+fn App.begin(edit self, phase: Phase) {
+  (@phase, @ticks, @is_picked_by_number, @warning) = (phase, 0, false, "")
+}
 
 // Begins the phase for whatever the round has to do next.
 fn App.follow_round(edit self) {
@@ -220,14 +224,20 @@ pub fn App.picked(self) -> Team? {
   if @phase is :your_turn(picked) { picked } else { none }
 }
 
-// Picks the smallest playable team of this diver. If it's picked already, the team grows by one,
-// or else goes back to the smallest.
+// From the smallest to the largest.
+fn App.playable_teams_of(self, diver: Diver) -> List<Team> {
+  @playable_teams().filter(team => team.diver == diver)
+}
+
+// Picks the smallest playable team of the diver with this number. If the same number made the
+// present pick, the team grows by one, or else goes back to the smallest.
 pub fn App.pick_diver(edit self, diver: Diver) {
   :your_turn(picked) = @phase else return
-  teams = @playable_teams().filter(team => team.diver == diver)
+  teams = @playable_teams_of(diver)
   smallest = teams.first() else return @refuse(diver)
-  size = picked?.count(diver) else 0
+  size = if @is_picked_by_number { picked?.count(diver) else 0 } else { 0 }
   @begin(:your_turn(teams.first_where(team => team.size > size) else smallest))
+  @is_picked_by_number = true
 }
 
 fn App.refuse(edit self, diver: Diver) {
@@ -244,7 +254,8 @@ pub fn App.pick_beside(edit self, direction: Int) {
   var divers = @playable_teams().map(team => team.diver)
   divers.dedup()
   at = divers.find(picked.diver) else panic("only playable teams are picked")
-  if divers.size > 1 { @pick_diver(divers[(at + direction).floor_mod(divers.size)]) }
+  beside = divers[(at + direction).floor_mod(divers.size)]
+  if beside != picked.diver { @begin(:your_turn(@playable_teams_of(beside)[0])) }
 }
 
 pub fn App.resize_team(edit self, change: Int) {

@@ -38,7 +38,10 @@ fn ask_for_room(columns: Size, rows: Size) {
 }
 
 spec fn is_same_moment(a: App, b: App) -> Bool {
-  identical(a.game, b.game) and a.phase == b.phase and a.ticks == b.ticks
+  identical(a.game, b.game)
+    and a.phase == b.phase
+    and a.ticks == b.ticks
+    and a.is_picked_by_number == b.is_picked_by_number
 }
 
 fn handle_keys(edit app: App) {

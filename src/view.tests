@@ -94,6 +94,10 @@ test "a pick that an arrow made doesn't count as a press of its digit" {
   }
 }
 
+test "a key that leaves the pick alone makes no difference between two presses of a digit" {
+  expect after("7" + each("ll", "??", "3", "p", down) + "7").app.picked() == team(7, 2)
+}
+
 test "a key that can't be obeyed says why" {
   expect after("3").screen.contains("You have no Otters.") and after("3").app.picked() == team(2)
   expect after("p").screen.contains("The board is empty, so you have to play.")
