@@ -28,6 +28,11 @@ fn Player.press(edit self, keys: Str) {
     @session.render((edit provider) => with ui.View = edit provider { show(edit @app) }).text()
 }
 
+fn Player.resize(edit self, columns: Int, rows: Int) {
+  @session.resize((columns, rows))
+  @press("")
+}
+
 fn Player.wait_one_tick(edit self) {
   @session.advance(tick)
   @press("")
@@ -358,10 +363,28 @@ test "the game waits on a terminal that's too small, and is centered on a large 
   expect player.screen.lines()[3].starts_with(" ".repeat(11) + "EVER HEAVIER DIVERS")
 }
 
-test "q doesn't ask first on a terminal that's too small" {
+test "q asks first on a terminal that's too small, and resizing keeps the question" {
   var player = after("\r")
-  player.session.resize((40, 10))
-  player.press("")
+  player.resize(80, 23)
+  player.press("q")
+  expect player.screen.contains("Give up this game?") and not player.session.has_quit()
+  player.press(each("n", escape))
+  expect player.screen.contains("The game needs 80×24") and not player.screen.contains("Give up")
+
+  player.press("q")
+  player.resize(80, 24)
+  expect player.screen.contains("Give up this game?")
+  player.press("n")
+  expect player.screen == after("\r").screen
+
+  player.resize(80, 23)
+  player.press("qy")
+  expect player.session.has_quit()
+}
+
+test "before the first move, q quits at once on a terminal that's too small" {
+  var player = Player()
+  player.resize(80, 23)
   player.press("q")
   expect player.session.has_quit()
 }
