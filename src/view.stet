@@ -19,6 +19,13 @@ const alert = Style { color: :red, bold: true }
 
 // This runs again after every key or timer, so it changes the state only inside handlers.
 pub fn show(edit app: App) {
+  // Whatever is on the screen, only a y to the question gives up a game.
+  claim before ui.quit() {
+    if (old app).game.is_under_way() {
+      old app.is_asking_to_quit and last ui.is_pressed(key: :char('y')) returned true
+    }
+  }
+
   ui.with_size((columns, rows) => {
     if columns < screen_width or rows < screen_height {
       ask_for_room(columns, rows)
