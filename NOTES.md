@@ -54,7 +54,9 @@
 - Everything fits 80 by 24, and the line of keys offers what works. Where there's no room to spell
   cards out, "4×9" is four 9s. Nothing in flight covers the news.
 - The panels above the scores show the cards that your opponents were left with.
-- q asks first if a game is under way, unless the terminal is too small. Nothing is saved.
+- q asks first if a game is under way, at any size of terminal. On one that's too small, the question
+  takes the place of the message about the size, as far as it fits. Resizing neither answers it nor
+  drops it. Nothing is saved.
 - Quitting exits with 0, Ctrl-C with 130, having no terminal with 1, and a wrong option with 2.
 
 ### The log

@@ -71,6 +71,16 @@ test "Ctrl-C isn't a success" {
   expect main() == 130
 }
 
+test "on a terminal that's too small, y exits with 0, and Ctrl-C still leaves at once" {
+  run_as_written()
+  (keys, exit_code) = each(("qy", 0), ("\x03", 130), ("q\x03", 130))
+  Stdin.after(1s, "\r\r")
+  Terminal.after(2s, 80, 23)
+  Signals.after(2s, :winch)
+  Stdin.after(3s, keys)
+  expect main() == exit_code and Stdout.out.contains("this terminal is 80×23")
+}
+
 test "the terminal is put back after SIGTERM" {
   run_as_written()  // If the signal were lost, the program would rightly keep running.
   Signals.after(1s, :term)

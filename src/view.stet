@@ -1,6 +1,6 @@
 // What the screen shows, and what each key does.
 import extra/term_ui as ui
-import extra/tui { Frame, Style }
+import extra/tui { Frame, Run, Style }
 import ./app { App }
 import ./art { bold, faint, plain, put_before, screen_height, screen_width, seat_style }
 import ./bookmark { Bookmark, page_size }
@@ -27,21 +27,28 @@ pub fn show(edit app: App) {
   }
 
   ui.with_size((columns, rows) => {
-    if columns < screen_width or rows < screen_height {
-      ask_for_room(columns, rows)
-    } else {
+    has_room = columns >= screen_width and rows >= screen_height
+    if has_room {
       ui.canvas((edit frame) => draw_centered(edit frame, app))
-      handle_keys(edit app)
+    } else if app.is_asking_to_quit {
+      ui.canvas((edit frame) => draw_question(edit frame, app))
+    } else {
+      ask_for_room(columns, rows)
     }
+
+    handle_keys(edit app, has_room)
   })
 }
 
-// The game waits, since nobody could see their cards or the preview.
 fn ask_for_room(columns: Size, rows: Size) {
   ui.text(
     "The game needs {screen_width}×{screen_height}, and this terminal is {columns}×{rows}. Make it larger, or press q to quit."
   )
-  if ui.is_pressed(:char('q')) { ui.quit() }
+}
+
+// Shows as much of the question about quitting as fits.
+fn draw_question(edit frame: Frame, app: App) {
+  for row, runs in tui.wrap(key_line(app), frame.columns) { frame.put_row(0, row, runs) }
 }
 
 spec fn is_same_moment(a: App, b: App) -> Bool {
@@ -51,7 +58,7 @@ spec fn is_same_moment(a: App, b: App) -> Bool {
     and a.is_picked_by_number == b.is_picked_by_number
 }
 
-fn handle_keys(edit app: App) {
+fn handle_keys(edit app: App, has_room: Bool) {
   // While the log is open, no key or timer changes the game, your pick or the animation.
   claim if old app.bookmark is not none { is_same_moment(app, old app) }
 
@@ -67,6 +74,9 @@ fn handle_keys(edit app: App) {
   if ui.is_pressed(:char('q')) {
     if app.game.is_under_way() { app.is_asking_to_quit = true } else { ui.quit() }
   }
+
+  // The game waits, since nobody could see their cards or the preview.
+  if not has_room { return }
 
   if ui.is_pressed(:char('?')) { app.is_showing_rules = not app.is_showing_rules }
   if app.is_showing_rules {
@@ -127,7 +137,7 @@ fn draw_centered(edit frame: Frame, app: App) {
     draw_game(edit picture, app)
   }
 
-  draw_keys(edit picture, app)
+  picture.put_row(1, screen_height - 1, key_line(app))
   frame.put_frame(
     max(frame.columns - screen_width, 0) / 2,
     max(frame.rows - screen_height, 0) / 2,
@@ -236,11 +246,16 @@ fn game_key_help(app: App) -> List<(Text, Text)> {
   keys + [("l", "log")]
 }
 
-fn draw_keys(edit frame: Frame, app: App) {
-  question = if app.is_asking_to_quit { "Give up this game?   " } else { "" }
-  frame.put(1, screen_height - 1, question, alert)
-  for (key, action) in key_help(app) {
-    frame.append(key, bold)
-    frame.append(" {action}  ", faint)
+fn key_line(app: App) -> List<Run> {
+  var runs = List<Run>()
+  if app.is_asking_to_quit {
+    runs.push(Run { text: "Give up this game?   ", style: alert })
   }
+
+  for (key, action) in key_help(app) {
+    runs.push(Run { text: key, style: bold })
+    runs.push(Run { text: " {action}  ", style: faint })
+  }
+
+  runs
 }

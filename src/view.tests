@@ -382,6 +382,33 @@ test "q asks first on a terminal that's too small, and resizing keeps the questi
   expect player.session.has_quit()
 }
 
+test "the question shows as far as it fits, and can be answered at any size" {
+  (columns, rows, shown) = each(
+    (79, 24, "Give up this game?   y quit  n keep playing"),
+    (18, 1, "Give up this game?"),
+    (10, 2, "Give up\nthis game?"),
+    (1, 1, "G"),
+    (0, 0, ""),
+  )
+  before = each("\r", "\r l", "\r ?")
+  var player = after(before)
+  player.resize(columns, rows)
+  player.press("q")
+  expect player.screen.trim_end() == shown
+
+  // No other key gets through, at the question or behind it.
+  player.press("ql?\r ")
+  player.press("nl?\r ")
+  player.resize(80, 24)
+  expect player.screen == after(before).screen
+
+  player.press("q")
+  player.resize(columns, rows)
+  expect player.screen.trim_end() == shown and not player.session.has_quit()
+  player.press("y")
+  expect player.session.has_quit()
+}
+
 test "before the first move, q quits at once on a terminal that's too small" {
   var player = Player()
   player.resize(80, 23)
