@@ -328,6 +328,26 @@ test "q quits at once before the first play, and asks after it" {
   expect after("\rqn").screen == after("\r").screen
 }
 
+test "q asks while the last round's winner is cheered, and the final scores then come as usual" {
+  set_time_limit(120s)
+  var player = Player()
+  while player.app.game.round_number() < 4 { player.press(" \r") }
+  while not player.screen.contains("Bruno has no cards left!") {
+    if player.app.is_animating() { player.wait_one_tick() } else { player.press("\r") }
+  }
+
+  (open, close) = each(("", ""), ("l", "l"), ("?", "?"))
+  player.press(open + "q")
+  expect player.screen.contains("Give up this game?") and not player.session.has_quit()
+  player.press("n" + close)
+  expect not player.screen.contains("Final scores")
+  player.wait(2s)
+  expect player.screen.contains("Final scores")
+  expect [0, 1, 2, 3].map(seat => player.read().points(seat)) == [13, 16, 5, 10]
+  player.press(open + "q")
+  expect player.session.has_quit()
+}
+
 test "the rules page has an example, and closing it doesn't play a card" {
   expect after("?").screen.contains(" hit 6  hit 4") and after("?").screen.contains("↑home  ↓pool")
   expect after(each("??", "?\r", "?\x1b")).screen == Player().screen
