@@ -17,11 +17,17 @@ const tick = 40ms
 const message_row = 16
 const alert = Style { color: :red, bold: true }
 
+// Whether a move has been made, and the scores of all four rounds have yet to appear.
+spec fn has_something_to_lose(app: App) -> Bool {
+  (app.game.earlier.size > 0 or app.game.log.size() > 1)
+    and not (app.phase is :scores and app.game.earlier.size == 3)
+}
+
 // This runs again after every key or timer, so it changes the state only inside handlers.
 pub fn show(edit app: App) {
   // Whatever is on the screen, only a y to the question gives up a game.
   claim before ui.quit() {
-    if (old app).game.is_under_way() {
+    if has_something_to_lose(old app) {
       old app.is_asking_to_quit and last ui.is_pressed(key: :char('y')) returned true
     }
   }

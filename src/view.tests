@@ -348,6 +348,42 @@ test "q asks while the last round's winner is cheered, and the final scores then
   expect player.session.has_quit()
 }
 
+// Whether q would ask now, on the table, in the log and on the rules page, with and without room.
+fn Player.expect_q_to_ask(self, should_ask: Bool) {
+  for page in ["", "l", "?"] {
+    for rows in [24, 23] {
+      var other = Player { app: @app, session: ui.Session.new((80, 24)) }
+      other.press(page)
+      other.resize(80, rows)
+      other.press("q")
+      expect other.screen.contains("Give up this game?") == should_ask
+      expect other.session.has_quit() == not should_ask
+    }
+  }
+}
+
+test "q asks at every step from the first move until the final scores appear, and at no other" {
+  set_time_limit(120s)
+  var player = Player(each(1, 2))
+  player.press("7")
+  player.expect_q_to_ask(false)
+  player.press("\r")
+  while not player.screen.contains("Final scores") {
+    player.expect_q_to_ask(true)
+    if player.app.is_animating() {
+      player.app.tick()
+      while player.app.ticks > 0 { player.app.tick() }
+      player.press("")
+    } else {
+      player.press("\r")
+    }
+  }
+
+  player.expect_q_to_ask(false)
+  player.press("n")
+  player.expect_q_to_ask(false)
+}
+
 test "the rules page has an example, and closing it doesn't play a card" {
   expect after("?").screen.contains(" hit 6  hit 4") and after("?").screen.contains("↑home  ↓pool")
   expect after(each("??", "?\r", "?\x1b")).screen == Player().screen
