@@ -25,6 +25,7 @@
 12. The log never says that nobody can top a play when somebody can.
 13. A digit that didn't make the present pick always picks its diver's smallest playable team, and
     every allowed play can be picked.
+14. q never ends a game between its first move and its final scores without asking.
 
 ## Other rules
 ### The game
@@ -35,8 +36,8 @@
   played last starts a new pile.
 - A player is out only if their hand is empty once the bounce has finished.
 - A round is over as soon as its winning card is played, or if that throws something, when the last
-  team lands. From then the points are up and its log is face up, and in the last round q doesn't
-  ask, though the scores take a moment to appear.
+  team lands. From then the points are up and its log is face up, though the scores take a moment to
+  appear.
 - You lead the first round, and then Pip, Bruno and Marge each lead one. Play goes in that order.
 - Players with the same lowest total share the win.
 - Cards of one weight can't be told apart. So playing a 7 makes the others forget a 7 that they
@@ -54,9 +55,10 @@
 - Everything fits 80 by 24, and the line of keys offers what works. Where there's no room to spell
   cards out, "4×9" is four 9s. Nothing in flight covers the news.
 - The panels above the scores show the cards that your opponents were left with.
-- q asks first if a game is under way, at any size of terminal. On one that's too small, the question
-  takes the place of the message about the size, as far as it fits. Resizing neither answers it nor
-  drops it. Nothing is saved.
+- On a terminal that's too small, the question about quitting takes the place of the message about
+  the size, as far as it fits. Resizing neither answers it nor drops it.
+- Before a game's first move, and once its final scores have appeared, q quits at once. Ctrl-C always
+  does. Nothing is saved.
 - Quitting exits with 0, Ctrl-C with 130, having no terminal with 1, and a wrong option with 2.
 
 ### The log

@@ -32,7 +32,7 @@ It needs a UTF-8 terminal of at least 80 by 24.
 | l | Opens or closes the log |
 | n | Starts a new game, after the final scores |
 | ? | Shows the rules |
-| q | Quits |
+| q | Quits. From your first move until the final scores appear, it asks first |
 
 When you have nothing to play, the game says so and passes for you after a second.
 

@@ -140,6 +140,12 @@ fn App.announce(edit self, seat: Seat, move: Move) {
   }
 }
 
+// Is true from the first move until the final scores appear, which is a little after the game is
+// over.
+pub fn App.is_under_way(self) -> Bool {
+  @game.has_begun() and not (@game.is_over() and @phase is :scores)
+}
+
 pub fn App.is_animating(self) -> Bool { length(@phase) is not none }
 
 // How much of the animation has been shown, from 0 to 1.

@@ -75,11 +75,8 @@ pub fn Game.is_over(self) -> Bool {
   @is_round_over() and @round_number() == round_count
 }
 
-// Whether a card has been played, and there are more to play.
-pub fn Game.is_under_way(self) -> Bool {
-  has_begun = @round_number() > 1 or @round.pool.size() > 0 or not @round.board.is_empty()
-  has_begun and not @is_over()
-}
+// Whether anything has happened since the first deal.
+pub fn Game.has_begun(self) -> Bool { @round_number() > 1 or @log.size() > 1 }
 
 // Whether this move has been made, and nothing else has happened yet.
 pub spec fn is_after_move(before: Round, after: Round, move: Move) -> Bool {

@@ -78,7 +78,7 @@ fn handle_keys(edit app: App, has_room: Bool) {
   }
 
   if ui.is_pressed(:char('q')) {
-    if app.game.is_under_way() { app.is_asking_to_quit = true } else { ui.quit() }
+    if app.is_under_way() { app.is_asking_to_quit = true } else { ui.quit() }
   }
 
   // The game waits, since nobody could see their cards or the preview.
