@@ -282,6 +282,16 @@ test "the arrows on the screen are what then happens, in that order" {
   expect checked.has('↑') and checked.has('↓')
 }
 
+test "a crowded board has a hit over each arrow" {
+  var player = Player(6669)
+  player.press("\r \r 9")
+  screen = player.read()
+  expect screen.labels().size == 8 and screen.labels()[..2] == [(3, "You"), (4, "Pip")]
+  expect screen.arrows() == [(3, :home), (4, :pool)]
+  expect player.screen.contains("↑home  ↓pool")
+  expect player.screen.contains("hit 8  hit 5") and screen.hits() == [8, 5]
+}
+
 test "the scores after a round show the cards that each player had left" {
   var player = Player()
   while player.app.phase is not :scores { player.press("\r ") }
