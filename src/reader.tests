@@ -8,6 +8,12 @@ data Word { text: Text, column: Int, row: Int, style: Style }
 
 fn Word.middle(self) -> Int { @column + @text.char_count() / 2 }
 
+// The column after its last.
+fn Word.end(self) -> Int { @column + @text.char_count() }
+
+// Whether this comes straight after the other, with no space between them.
+fn Word.follows(self, other: Word) -> Bool { @row == other.row and @column == other.end() }
+
 pub type Screen { lines: List<List<Char>>, words: List<Word> }
 
 pub fn Screen.new(frame: Frame) -> Screen {
@@ -99,20 +105,58 @@ fn Screen.divers_between(self, left: Int, end: Int) -> List<(Int, Int)> {
     .map(word => (numbers_in(word.text)[0], colors.find(word.style.color) else panic("no owner")))
 }
 
-// Each arrow from left to right, with the weight that's written under its team.
-pub fn Screen.arrows(self) -> List<(Int, Landing)> {
-  @words
-    .filter(word => word.row <= 10 and (word.text.starts_with("↑") or word.text.starts_with("↓")))
-    .map(arrow => {
-      weight = @words.first_where(word => word.row == 12 and word.middle() == arrow.middle())
-        else panic("an arrow has no team below it")
-      (numbers_in(weight.text)[0], if arrow.text.starts_with("↑") { Landing.home } else { :pool })
-    })
+fn Screen.arrow_words(self) -> List<Word> {
+  @words.filter(word => word.row <= 10 and (word.text.starts_with("↑") or word.text.starts_with("↓")))
 }
 
-// The number in each "hit 6", from left to right. A crowded board has no room for them.
+// The number in each "hit 6", or the bare number.
+fn Screen.hit_words(self) -> List<Word> {
+  @words.filter(word => word.row <= 10 and word.style.dim and word.text.to_int() is not none)
+}
+
+// Each arrow from left to right, with the weight that's written under its team. An arrow is centered
+// on its team, unless it shares that place with a hit beside it.
+pub fn Screen.arrows(self) -> List<(Int, Landing)> {
+  @arrow_words().map(arrow => {
+    (left, end) = if @hit_words().first_where(hit => hit.follows(arrow)) is some(hit) {
+      (arrow.column, hit.end())
+    } else {
+      (arrow.middle(), arrow.middle() + 1)
+    }
+
+    weight = @words.first_where(word => word.row == 12 and left <= word.middle() < end)
+      else panic("an arrow has no team below it")
+    (numbers_in(weight.text)[0], if arrow.text.starts_with("↑") { Landing.home } else { :pool })
+  })
+}
+
+// The hits from left to right. Each has to be above its own arrow or beside it, and clear of the next.
 pub fn Screen.hits(self) -> List<Int> {
-  @words.filter(word => word.row == 6 and word.style.dim).filter_map(word => word.text.to_int())
+  (arrows, hits) = (@arrow_words(), @hit_words())
+  for at, hit in hits {
+    arrow = arrows.get(at) else panic("a hit has no arrow")
+    is_above = hit.row == arrow.row - 1 and (hit.column - arrow.middle()).abs() <= 2
+    if not (is_above or hit.follows(arrow)) { panic("a hit isn't by its arrow") }
+    if arrows.any(next => next.follows(hit)) { panic("a hit runs into an arrow") }
+  }
+
+  hits.map(hit => numbers_in(hit.text)[0])
+}
+
+// The characters of another screen that this one has written over, other than with an arrow.
+pub fn Screen.covered_in(self, other: Screen) -> List<Char> {
+  var covered = List<Char>()
+  arrows = @arrow_words()
+  for row, line in other.lines {
+    for column, char in line {
+      if char == ' ' or char == @lines[row][column] { continue }
+      if not arrows.any(arrow => arrow.row == row and arrow.column <= column < arrow.end()) {
+        covered.push(char)
+      }
+    }
+  }
+
+  covered
 }
 
 // The weight and the owner that are written under each team, from left to right.

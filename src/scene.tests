@@ -1,3 +1,8 @@
+import random { Rng }
+import ./cards { Cards, Team }
+import ./helpers { team }
+import ./reader { Screen }
+
 fn picture(app: App) -> List<Text> {
   var frame = Frame.new((80, 24))
   draw_scene(edit frame, app)
@@ -44,4 +49,46 @@ test "every frame of a round can be drawn, and the sweep makes a splash" (seed: 
   }
 
   expect app.game.is_round_over()
+}
+
+// Up to this many teams from one deck, each heavier than the last. Single divers are the likeliest,
+// since they leave room for the longest piles.
+fn random_pile(most: Size, edit rng: Rng) -> List<Dive> {
+  var deck = Cards.full_deck(), teams = List<Team>()
+  for _ in 0..200 {
+    next = team(1 + rng.below(10), if rng.below(2) == 0 { 1 } else { 1 + rng.below(4) })
+    if teams.size < most
+        and deck.has(next)
+        and teams.all(other => other.weight() != next.weight()) {
+      deck.remove(next)
+      teams.push(next)
+    }
+  }
+
+  teams.sorted_by(next => next.weight()).map(next => Dive { owner: 1, team: next })
+}
+
+// The pile under the bunting, with the opponents' rows filled in above that.
+fn pile_on_screen(board: [Dive], flights: [Flight]) -> Screen {
+  var frame = Frame.new((80, 24))
+  for row in 0..4 { frame.put(0, row, "#".repeat(80), Style {}) }
+  draw_bunting(edit frame)
+  draw_pile(edit frame, board, flights)
+  Screen(frame)
+}
+
+test "on any pile, each arrow has its hit, which covers nothing" (seed: u64) {
+  set_time_limit(120s)
+  var rng = random.new(seed)
+  for most in 1..=18 {
+    board = random_pile(most, edit rng)
+    unmarked = pile_on_screen(board, [])
+    for bounce in [rng.below(40), 39] {
+      flights = preview(board, bounce)
+      screen = pile_on_screen(board, flights)
+      expect screen.arrows() == flights.map(flight => (flight.dive.team.weight(), flight.landing))
+      expect screen.hits() == flights.map(flight => flight.force)
+      expect screen.covered_in(unmarked) == []
+    }
+  }
 }

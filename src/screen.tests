@@ -173,11 +173,11 @@ test "the arrows are the throws to come, before a play, after it and all through
     leaving = Int(app.phase is :throwing(_))
     throws = throws_to_come(app)[leaving..]
     expect screen.arrows() == throws.map(throw => (throw.dive.team.weight(), throw.landing))
+    expect screen.hits() == throws.map(throw => throw.force)
     landings.extend(throws.map(throw => throw.landing))
 
     board = app.game.round.board
     if spots(board).any(spot => spot.is_tower) { continue }  // See springboard.tests.
-    expect screen.hits() == throws.map(throw => throw.force)
     expect screen.labels() == board[leaving..].map(dive => (dive.team.weight(), names[dive.owner]))
   }
 
