@@ -54,6 +54,9 @@
   the terminal is too small. Keys for playing do nothing until it's your turn.
 - Everything fits 80 by 24, and the line of keys offers what works. Where there's no room to spell
   cards out, "4×9" is four 9s. Nothing in flight covers the news.
+- Every arrow has its hit, which covers nothing, not even a flag of the bunting. Where "hit 8" won't
+  fit, it's the bare number. Over a tower of four, that stands beside the arrow, in place of "home" or
+  "pool".
 - The panels above the scores show the cards that your opponents were left with.
 - On a terminal that's too small, the question about quitting takes the place of the message about
   the size, as far as it fits. Resizing neither answers it nor drops it.

@@ -106,7 +106,9 @@ fn Screen.divers_between(self, left: Int, end: Int) -> List<(Int, Int)> {
 }
 
 fn Screen.arrow_words(self) -> List<Word> {
-  @words.filter(word => word.row <= 10 and (word.text.starts_with("↑") or word.text.starts_with("↓")))
+  @words.filter(
+    word => word.row <= 10 and (word.text.starts_with("↑") or word.text.starts_with("↓"))
+  )
 }
 
 // The number in each "hit 6", or the bare number.
@@ -114,8 +116,8 @@ fn Screen.hit_words(self) -> List<Word> {
   @words.filter(word => word.row <= 10 and word.style.dim and word.text.to_int() is not none)
 }
 
-// Each arrow from left to right, with the weight that's written under its team. An arrow is centered
-// on its team, unless it shares that place with a hit beside it.
+// Each arrow from left to right, with the weight that's written under its team. An arrow is
+// centered on its team, unless it shares that place with a hit beside it.
 pub fn Screen.arrows(self) -> List<(Int, Landing)> {
   @arrow_words().map(arrow => {
     (left, end) = if @hit_words().first_where(hit => hit.follows(arrow)) is some(hit) {
@@ -130,7 +132,8 @@ pub fn Screen.arrows(self) -> List<(Int, Landing)> {
   })
 }
 
-// The hits from left to right. Each has to be above its own arrow or beside it, and clear of the next.
+// The hits from left to right. Each has to be above its own arrow or beside it, and clear of the
+// next.
 pub fn Screen.hits(self) -> List<Int> {
   (arrows, hits) = (@arrow_words(), @hit_words())
   for at, hit in hits {

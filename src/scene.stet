@@ -1,14 +1,14 @@
 // Draws the middle of the screen as it is at one moment, with whoever is in the air.
 import extra/tui { Frame, Style }
 import ./app { App }
-import ./art { diver_column, put_centered, screen_width, seat_style }
+import ./art { diver_column, put_centered, seat_style }
 import ./bounce { Dive, Flight, preview }
-import ./cards { Seat, seat_count }
+import ./cards { Seat }
 import ./game { your_seat }
 import ./seats { hand_position }
 import ./springboard {
-  Spot, board_row, draw_board, draw_pile, draw_pool, draw_standing, draw_team, spots, waiting_spot,
-  water_row,
+  Spot, board_row, draw_board, draw_bunting, draw_pile, draw_pool, draw_standing, draw_team, spots,
+  waiting_spot, water_row,
 }
 
 // A team's middle column, and the row of its feet.
@@ -136,12 +136,6 @@ fn between(start: Int, end: Int, share: F64) -> Int { start + nearest(F64(end - 
 
 fn nearest(cells: F64) -> Int {
   cells.round().to_int() else panic("positions are near the screen")
-}
-
-fn draw_bunting(edit frame: Frame) {
-  for flag in 0..screen_width / 4 {
-    frame.put(4 * flag + 1, 4, "▾", Style { ..seat_style(flag % seat_count), dim: true })
-  }
 }
 
 fn draw_confetti(edit frame: Frame, winner: Seat, ticks: Size) {

@@ -1,11 +1,12 @@
-// Draws the springboard, the teams on it and the pool below.
+// Draws the springboard, the teams on it, the bunting above and the pool below.
 import extra/tui { Frame, Style }
 import ./art {
   animal, bold, diver_column, faint, put_centered, screen_width, seat_name, seat_style,
 }
 import ./bounce { Dive, Flight }
-import ./cards { Cards, copies_of_each, heaviest_diver }
+import ./cards { Cards, copies_of_each, heaviest_diver, seat_count }
 
+const bunting_row = 4
 pub const board_row = 11
 pub const water_row = 14
 
@@ -13,6 +14,10 @@ pub const water_row = 14
 // weights, so there's room for every team at three columns each.
 pub const tip = 63
 const standing_room = 60
+
+// The columns of the bunting's flags.
+const first_flag = 1
+const flag_spacing = 4
 
 pub const water = Style { color: :numbered(159), background: :numbered(24) }
 const plank = Style { color: :yellow }
@@ -64,23 +69,60 @@ pub fn draw_team(
 }
 
 // Draws a team that stands on the board, with its weight and owner below. If it's going to be
-// thrown, the place where it will land is marked above.
+// thrown, the place where it will land and how hard it will be hit are marked above.
 pub fn draw_standing(edit frame: Frame, dive: Dive, spot: Spot, flight: Flight?) {
   head_row = draw_team(edit frame, dive, spot)
   owner = seat_name(dive.owner).first_bytes(spot.width - 1)
   put_centered(edit frame, spot.middle, board_row + 1, "{dive.team.weight()}", bold)
   put_centered(edit frame, spot.middle, board_row + 2, owner, seat_style(dive.owner))
 
-  Flight { force, landing, .. } = flight else return
-  (arrow, style) = match landing {
+  if flight is some(due) { draw_marks(edit frame, due, spot, head_row - 1) }
+}
+
+// Draws an arrow in this row, and its hit above it. The tallest towers reach the bunting, where
+// only a bare number fits between the flags.
+fn draw_marks(edit frame: Frame, flight: Flight, spot: Spot, row: Int) {
+  (arrow, style) = match flight.landing {
     :home => ("↑", Style { color: :yellow, bold: true })
     :pool => ("↓", Style { color: :numbered(39), bold: true })
   }
 
-  mark = if spot.width > 5 { "{arrow}{landing.name}" } else { arrow }
-  put_centered(edit frame, spot.middle, head_row - 1, mark, style)
-  if not spot.is_tower {
-    put_centered(edit frame, spot.middle, head_row - 2, "hit {force}", faint)
+  number = "{flight.force}"
+  if row == bunting_row {
+    // The opponents are just above, so the number goes beside the arrow.
+    left = between_flags(spot, spot.middle + 1, number.size)
+    frame.put(left - 1, row, arrow, style)
+    frame.put(left, row, number, faint)
+    return
+  }
+
+  mark = if spot.width > 5 { "{arrow}{flight.landing.name}" } else { arrow }
+  put_centered(edit frame, spot.middle, row, mark, style)
+  if row - 1 == bunting_row {
+    left = between_flags(spot, spot.middle - number.size / 2, number.size)
+    frame.put(left, row - 1, number, faint)
+  } else {
+    hit = "hit {number}"
+    put_centered(
+      edit frame,
+      spot.middle,
+      row - 1,
+      if hit.size < spot.width { hit } else { number },
+      faint,
+    )
+  }
+}
+
+// Moves a text that would begin at `left` just enough to fit between the two flags over this spot.
+fn between_flags(spot: Spot, left: Int, width: Size) -> Int {
+  flag = spot.middle - (spot.middle - first_flag) % flag_spacing
+  left.clamp(flag + 1, flag + flag_spacing - width)
+}
+
+pub fn draw_bunting(edit frame: Frame) {
+  for flag in 0..screen_width / flag_spacing {
+    style = Style { ..seat_style(flag % seat_count), dim: true }
+    frame.put(first_flag + flag_spacing * flag, bunting_row, "▾", style)
   }
 }
 

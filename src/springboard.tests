@@ -36,6 +36,24 @@ test "the board shows each team, its weight and owner, and where it would land" 
   ]
 }
 
+test "on a crowded board, the tallest towers have bare numbers between the flags" {
+  teams = [team(1, 4), team(5), team(2, 3), team(4, 2), team(9), team(10), team(6, 2), team(7, 2)]
+  board = teams.map(each_team => Dive { owner: 0, team: each_team })
+  var frame = Frame.new((80, 24))
+  draw_bunting(edit frame)
+  draw_pile(edit frame, board, preview(board, 26))
+  lines = frame.text().lines().map(line => Text(line.pad_end(80)))
+  for at, start in [
+    " ▾   ▾   ▾↑26▾   ▾   ▾ 17▾   ▾   ▾ ",
+    "         o_o          ↑home hit 11 ",
+    "          1   hit 22   (o>   ↓pool ",
+    "          1    ↑home    2     )o(  ",
+    "          1     =o=     2      4   ",
+  ] {
+    expect lines[4 + at].starts_with(start)
+  }
+}
+
 test "the pool counts each diver" {
   tally = picture([], 0)[water_row + 1]
   expect tally.starts_with(" 1 ●●··  2 ····") and tally.ends_with("10 ●···")
