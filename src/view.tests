@@ -737,8 +737,6 @@ test "l does nothing on the rules page or at the question about quitting" {
 }
 
 test "the line of keys offers the log, and in the log just the keys that do something" {
-  expect after("\r ").read().key_line()
-    == "←→ or 1-9,0 diver  ↑↓ team size  Enter dive  p pass  l log  ? rules  q quit"
   expect at_forced_pass().read().key_line()
     == "Enter or p pass  Space skip ahead  l log  ? rules  q quit"
   expect at_first_scores().read().key_line() == "Enter next round  l log  ? rules  q quit"
@@ -755,6 +753,27 @@ test "the line of keys offers the log, and in the log just the keys that do some
     player.press(keys)
     expect player.read().key_line() == "{offered}l or Esc close  ? rules  q quit"
   }
+}
+
+test "the line of keys offers an arrow only if the team has another size that way" {
+  var player = Player(3)
+  expect player.app.picked() == team(1)
+  for (keys, offered) in [("", ""), ("6", "↑ team size  "), (up, "↓ team size  ")] {
+    player.press(keys)
+    expect player.read().key_line()
+      == "←→ or 1-9,0 diver  {offered}Enter dive  l log  ? rules  q quit"
+  }
+}
+
+test "the line of keys offers no team that's too light, and no diver if there's just one to play" {
+  var player = after("\r ")
+  expect player.app.picked() == team(2, 2)
+  expect player.read().key_line() == "←→ or 1-9,0 diver  Enter dive  p pass  l log  ? rules  q quit"
+
+  player.press("\r ".repeat(3))
+  expect player.read().your_hand() == cards_of([5, 8, 8, 9, 10])
+    and player.app.picked() == team(8, 2)
+  expect player.read().key_line() == "Enter dive  p pass  l log  ? rules  q quit"
 }
 
 // You always play the team that's picked at first, and then open the log at the scores.
