@@ -185,6 +185,11 @@ pub fn Screen.actions_offered(self) -> List<Text> {
   @words.filter(word => word.row == 23 and word.style.dim).map(word => word.text)
 }
 
+// The keys that it names, such as "p".
+pub fn Screen.keys_offered(self) -> List<Text> {
+  @words.filter(word => word.row == 23 and word.style.bold).map(word => word.text)
+}
+
 // One row of the log's list, as its characters show it.
 pub data Listed { number: Int, is_selected: Bool, stands_out: Bool, words: Text }
 

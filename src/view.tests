@@ -358,12 +358,18 @@ test "q asks while the last round's winner is cheered, and the final scores then
   expect player.session.has_quit()
 }
 
+// The same moment, after these keys.
+fn Player.trying(self, keys: Str) -> Player {
+  var other = Player { app: @app, session: ui.Session.new((80, 24)) }
+  other.press(keys)
+  other
+}
+
 // Whether q would ask now, on the table, in the log and on the rules page, with and without room.
 fn Player.expect_q_to_ask(self, should_ask: Bool) {
   for page in ["", "l", "?"] {
     for rows in [24, 23] {
-      var other = Player { app: @app, session: ui.Session.new((80, 24)) }
-      other.press(page)
+      var other = @trying(page)
       other.resize(80, rows)
       other.press("q")
       expect other.screen.contains("Give up this game?") == should_ask
@@ -774,6 +780,40 @@ test "the line of keys offers no team that's too light, and no diver if there's 
   expect player.read().your_hand() == cards_of([5, 8, 8, 9, 10])
     and player.app.picked() == team(8, 2)
   expect player.read().key_line() == "Enter dive  p pass  l log  ? rules  q quit"
+}
+
+// Presses each key, and compares what it does with what the line of keys says.
+fn Player.expect_offers_to_be_true(self) {
+  offered = @read().keys_offered()
+  for (name, key) in [("↑", up), ("↓", down), ("←", left), ("→", right)] {
+    expect offered.any(word => word.contains(name)) == (@trying(key).screen != @screen)
+  }
+
+  for (name, key) in [("Enter", "\r"), ("Space", " "), ("p", "p"), ("n", "n"), ("l", "l")] {
+    if offered.has(name) { expect @trying(key).screen != @screen }
+  }
+
+  diver = @app.picked()?.diver
+  expect offered.has("1-9,0")
+    == "1234567890".char_list().any(digit => @trying("{digit}").app.picked()?.diver != diver)
+}
+
+test "every key that's offered does something, and arrows and digits are offered when they do" {
+  set_time_limit(120s)
+  var player = Player(each(1, 3, 126))
+  while not player.screen.contains("Final scores") {
+    for allowed in player.app.playable_teams() {
+      var picker = player.trying("")
+      while picker.app.picked() != allowed { picker.press("{allowed.diver % 10}") }
+      picker.expect_offers_to_be_true()
+    }
+
+    player.expect_offers_to_be_true()
+    player.trying("l").expect_offers_to_be_true()
+    player.press(if player.app.is_animating() { " " } else { "\r" })
+  }
+
+  player.expect_offers_to_be_true()
 }
 
 // You always play the team that's picked at first, and then open the log at the scores.
