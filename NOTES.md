@@ -54,6 +54,8 @@
   the terminal is too small. Keys for playing do nothing until it's your turn.
 - Everything fits 80 by 24, and the line of keys offers what works. Where there's no room to spell
   cards out, "4×9" is four 9s. Nothing in flight covers the news.
+- On your turn, that line offers ↑ or ↓ only if the picked diver has a larger or a smaller team that
+  you may play, and the keys that choose a diver only if there's another that you may play.
 - Every arrow has its hit, which covers nothing, not even a flag of the bunting. Where "hit 8" won't
   fit, it's the bare number. Over a tower of four, that stands beside the arrow, in place of "home" or
   "pool".

@@ -230,6 +230,13 @@ pub fn App.picked(self) -> Team? {
   if @phase is :your_turn(picked) { picked } else { none }
 }
 
+// From left to right.
+pub fn App.playable_divers(self) -> List<Diver> {
+  var divers = @playable_teams().map(team => team.diver)
+  divers.dedup()
+  divers
+}
+
 // From the smallest to the largest.
 fn App.playable_teams_of(self, diver: Diver) -> List<Team> {
   @playable_teams().filter(team => team.diver == diver)
@@ -257,19 +264,20 @@ fn App.refuse(edit self, diver: Diver) {
 // Moves to the next playable diver to the right for 1, or to the left for -1, and wraps around.
 pub fn App.pick_beside(edit self, direction: Int) {
   picked = @picked() else return
-  var divers = @playable_teams().map(team => team.diver)
-  divers.dedup()
+  divers = @playable_divers()
   at = divers.find(picked.diver) else panic("only playable teams are picked")
   beside = divers[(at + direction).floor_mod(divers.size)]
   if beside != picked.diver { @begin(:your_turn(@playable_teams_of(beside)[0])) }
 }
 
+// The picked team with this many more divers, if you may play that.
+pub fn App.resized_team(self, change: Int) -> Team? {
+  picked = try @picked()
+  @playable_teams_of(picked.diver).first_where(team => team.size == picked.size + change)
+}
+
 pub fn App.resize_team(edit self, change: Int) {
-  picked = @picked() else return
-  resized = @playable_teams()
-      .first_where(team => team.diver == picked.diver and team.size == picked.size + change)
-    else return
-  @begin(:your_turn(resized))
+  if @resized_team(change) is some(resized) { @begin(:your_turn(resized)) }
 }
 
 // Plays the team that's picked, or passes if there's none.

@@ -212,13 +212,13 @@ fn key_help(app: App) -> List<(Text, Text)> {
     game_key_help(app)
   }
 
-  keys + [("?", "rules"), ("q", "quit")]
+  keys.filter(((key, _)) => not key.is_empty()) + [("?", "rules"), ("q", "quit")]
 }
 
 fn log_key_help(played: Game, place: Bookmark) -> List<(Text, Text)> {
   can_go_up = place.moved(played, -1) != place
   can_go_down = place.moved(played, 1) != place
-  keys: List<(Text, Text)> = [
+  [
     (offer("↑", can_go_up) + offer("↓", can_go_down), "line"),
     ((offer("PgUp ", can_go_up) + offer("PgDn", can_go_down)).trim_end(), "page"),
     (
@@ -227,17 +227,20 @@ fn log_key_help(played: Game, place: Bookmark) -> List<(Text, Text)> {
     ),
     ("l or Esc", "close"),
   ]
-  keys.filter(((key, _)) => not key.is_empty())
 }
 
+// A key that does nothing is left blank, and `key_help` drops an action that has no keys.
 fn offer(key: Str, does_work: Bool) -> Text {
   if does_work { key } else { "" }
 }
 
 fn game_key_help(app: App) -> List<(Text, Text)> {
   diving_keys: List<(Text, Text)> = [
-    ("←→ or 1-9,0", "diver"),
-    ("↑↓", "team size"),
+    (offer("←→ or 1-9,0", app.playable_divers().size > 1), "diver"),
+    (
+      offer("↑", app.resized_team(1) is not none) + offer("↓", app.resized_team(-1) is not none),
+      "team size",
+    ),
     ("Enter", "dive"),
   ]
   keys: List<(Text, Text)> = match app.phase {
