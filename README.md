@@ -80,6 +80,8 @@ The game:
   board. They may pass, unless the board is empty.
 - The team that's picked is always one that you may play, and there's one picked whenever you can
   play. Picking changes nothing in the game, confirming plays that team, and passing plays nothing.
+- Picking a diver by its number gives its smallest playable team, unless that number made the present
+  pick, in this turn. That the same number then goes on to the next size is only tested.
 - Waiting or skipping ahead never plays a card for you, and passes for you only when you have
   nothing to play.
 - The bounce throws teams from lightest to heaviest by the rule above, exactly as previewed. Playing

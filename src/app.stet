@@ -3,7 +3,7 @@
 import ./art { animal }
 import ./bookmark { Bookmark }
 import ./bounce { Dive, Flight, top_weight }
-import ./cards { Diver, Seat, Team, seat_count }
+import ./cards { Diver, Seat, Team, TeamSize, seat_count }
 import ./commentary { describe_flight, describe_play, does }
 import ./game { Game, is_after_move, your_seat }
 import ./round { Move, Round, there_is_always_a_move }
@@ -58,6 +58,12 @@ pub type App {
   claim every pub method except [tick, skip_ahead, confirm, pass, deal_again] {
     identical(@game, old @game)
   }
+  // No other pick counts as made by a number, and nor does one from an earlier turn.
+  claim every pub method except [pick_diver] {
+    if @is_picked_by_number {
+      old @is_picked_by_number and @phase == old @phase and identical(@game, old @game)
+    }
+  }
   // Only dealing again leaves a round, and a round that's over stays as it ended.
   claim every pub method except [deal_again] {
     @game.earlier == old @game.earlier
@@ -89,7 +95,7 @@ spec fn is_in_step(phase: Phase, played: Game) -> Bool {
 }
 
 pub fn App.new(seed: u64) -> App {
-  claim is_in_step(result.phase, result.game)
+  claim is_in_step(result.phase, result.game) and not result.is_picked_by_number
 
   var app = App { seed, game: Game.new(seed) }
   app.follow_round()
@@ -237,19 +243,29 @@ pub fn App.playable_divers(self) -> List<Diver> {
   divers
 }
 
-// From the smallest to the largest.
-fn App.playable_teams_of(self, diver: Diver) -> List<Team> {
-  @playable_teams().filter(team => team.diver == diver)
+// Is none if this diver has no team that you may play.
+fn App.smallest_team_of(self, diver: Diver) -> Team? {
+  @playable_teams().filter(team => team.diver == diver).min_by(team => team.size)
 }
 
 // Picks the smallest playable team of the diver with this number. If the same number made the
 // present pick, the team grows by one, or else goes back to the smallest.
 pub fn App.pick_diver(edit self, diver: Diver) {
+  // Unless this number made the present pick, you get no more cards than you have to play.
+  claim if old @phase is :your_turn(before)
+      and @game.is_your_turn()
+      and not (old @is_picked_by_number and before?.diver == diver) {
+    every size: TeamSize {
+      if @game.round.allows(:dive(Team { diver, size })) {
+        @picked() is some(team) and team.diver == diver and team.size <= size
+      }
+    }
+  }
+
   :your_turn(picked) = @phase else return
-  teams = @playable_teams_of(diver)
-  smallest = teams.first() else return @refuse(diver)
-  size = if @is_picked_by_number { picked?.count(diver) else 0 } else { 0 }
-  @begin(:your_turn(teams.first_where(team => team.size > size) else smallest))
+  smallest = @smallest_team_of(diver) else return @refuse(diver)
+  is_again = @is_picked_by_number and picked?.diver == diver
+  @begin(:your_turn(if is_again { @resized_team(1) else smallest } else { smallest }))
   @is_picked_by_number = true
 }
 
@@ -267,13 +283,14 @@ pub fn App.pick_beside(edit self, direction: Int) {
   divers = @playable_divers()
   at = divers.find(picked.diver) else panic("only playable teams are picked")
   beside = divers[(at + direction).floor_mod(divers.size)]
-  if beside != picked.diver { @begin(:your_turn(@playable_teams_of(beside)[0])) }
+  if beside != picked.diver { @begin(:your_turn(@smallest_team_of(beside))) }
 }
 
 // The picked team with this many more divers, if you may play that.
 pub fn App.resized_team(self, change: Int) -> Team? {
   picked = try @picked()
-  @playable_teams_of(picked.diver).first_where(team => team.size == picked.size + change)
+  @playable_teams()
+    .first_where(team => team.diver == picked.diver and team.size == picked.size + change)
 }
 
 pub fn App.resize_team(edit self, change: Int) {

@@ -109,6 +109,8 @@ fn handle_log_keys(played: Game, place: Bookmark) -> Bookmark? {
 }
 
 fn handle_game_keys(edit app: App) {
+  claim if old app.bookmark is none { app.bookmark is none }
+
   if app.is_animating() {
     if ui.every("tick", tick) { app.tick() }
     if ui.is_pressed(:char(' ')) { app.skip_ahead() }
