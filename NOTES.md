@@ -1,11 +1,7 @@
 # Notes
 
 ## Open questions
-- Should "Nobody can top it." be allowed to give away hidden cards? You asked for the words as soon
-  as a line is listed, but they'd often tell me what my opponents don't hold, and their absence what
-  they do, which rule 9 forbids. So until a round is over, a line has them only if the cards that
-  I've seen prove it, and the other lines get them when it ends. To have them all at once, rule 9
-  needs an exception.
+None.
 
 ## Rules that must always hold
 1. Every card is always in exactly one place: a hand, the board or the pool.

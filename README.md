@@ -71,8 +71,9 @@ round is over.
 Pip rushes in with light divers, Bruno loves to fling your cards back, and Marge thinks hardest.
 
 ## What's proved
-These proofs are about the game behind the screen. What each key does, and how things are drawn and
-worded, is only tested. That includes showing the round and line that you chose in the log.
+These proofs are about the game behind the screen. Which key does what, and how things are drawn and
+worded, is only tested, except where this list says otherwise. That includes showing the round and
+line that you chose in the log.
 
 The game:
 - Everyone is dealt ten cards, and every card is always in one hand, on the board or in the pool.
@@ -91,6 +92,9 @@ The game:
   something to play.
 - A round's score is the number of cards left in hand, and isn't changed or lost before the game is
   over. After four rounds, whoever has the lowest total wins.
+- From the first move until the final scores, the game only quits for a y to its question, on any
+  page and at any size of terminal. Ctrl-C and signals are handled apart from that, and leave at
+  once. That the question is drawn, and that q quits at once at other times, is only tested.
 
 Your opponents:
 - They can't cheat. An opponent's move doesn't depend on who holds the cards that it can't see, on
@@ -123,12 +127,16 @@ Eight whole games are played, and at each step the screen is read back and compa
   over, no character or color of it changes with the hidden cards or the reasons for a pass.
 - A team that flies home to you leaves the news readable.
 - The line of keys offers a dive or a pass just when it's allowed.
-- The arrows show the throws that then happen, before a play, after it and during its bounce. A
-  thrown team is seen to land where its cards go.
+- The arrows and hits show the throws that then happen, before a play, after it and during its
+  bounce. A thrown team is seen to land where its cards go.
 - The words about each team that you could pick are true, including whether it wins the round.
 - Everyone's points, the table of scores and the winners match the cards that were left.
 
-Other tests cover the keys, which have to reach every play that's allowed, moving through the log,
-the wait before a forced pass, the animations, the fairness of the deal, that each round and each
-run has a new one, and how well the opponents play.
+On random piles of up to 18 teams, each arrow has its hit, which covers nothing else. In three whole
+games, the keys offered for picking, playing and the log are pressed and have to do something, and
+the arrows and digits have to be offered whenever they'd pick another size or diver.
+
+Other tests cover the keys, which have to reach every play that's allowed, quitting, moving through
+the log, the wait before a forced pass, the animations, the fairness of the deal, that each round
+and each run has a new one, and how well the opponents play.
 Whole rounds are also compared with a plain model that follows each card.
