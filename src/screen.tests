@@ -1,6 +1,6 @@
 // Plays whole games, reads the screen back at each step, and compares it with the round.
 import random
-import ./app { App, reshuffle }
+import ./app { App, reshuffle, tick_through_phase }
 import ./bookmark { Bookmark }
 import ./bounce { Dive, Landing }
 import ./cards { Cards, Team }
@@ -29,10 +29,7 @@ fn moments_of_game(seed: u64) -> List<App> {
       :scores if app.game.is_over() => return moments
       :scores => app.deal_again()
       :your_turn(_) => if rng.below(6) == 0 { app.pass() } else { app.confirm() }
-      else => {
-        app.tick()
-        while app.ticks > 0 { app.tick() }
-      }
+      else => tick_through_phase(edit app)
     }
   }
 }
@@ -99,8 +96,7 @@ test "no character or color on the screen depends on your opponents' hidden card
 // What this moment can lead to: each thing that you can do on your turn, and waiting.
 fn next_moments(app: App) -> List<App> {
   var waited = copy app
-  waited.tick()
-  while waited.ticks > 0 { waited.tick() }
+  tick_through_phase(edit waited)
   if app.phase is not :your_turn(_) { return [waited] }
 
   var moments = List.filled(12, app)

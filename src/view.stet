@@ -13,7 +13,7 @@ import ./scene { draw_scene }
 import ./scoreboard { draw_scores }
 import ./seats { Panel, draw_hand, draw_panel }
 
-const tick = 40ms
+pub const tick = 40ms
 const message_row = 16
 const alert = Style { color: :red, bold: true }
 

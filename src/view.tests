@@ -1,45 +1,11 @@
-// A Session runs the view with no terminal.
 import random
-import ./bounce { Dive }
+import ./app { tick_through_phase }
+import ./bounce { Dive, Landing }
 import ./cards { Diver, Team }
 import ./helpers { cards_of, team }
-import ./reader { Screen }
-
-const up = "\x1b[A"
-const down = "\x1b[B"
-const right = "\x1b[C"
-const left = "\x1b[D"
-const page_up = "\x1b[5~"
-const page_down = "\x1b[6~"
-const escape = "\x1b"
-
-type Player { app: App, session: ui.Session, screen: Text = "" }
-
-// With seed 1, your hand is 2 2 5 6 7 7 8 8 9 10.
-fn Player.new(seed: u64 = 1) -> Player {
-  var player = Player { app: App.new(seed), session: ui.Session.new((80, 24)) }
-  player.press("")
-  player
-}
-
-fn Player.press(edit self, keys: Str) {
-  @session.send_keys(keys)
-  @screen =
-    @session.render((edit provider) => with ui.View = edit provider { show(edit @app) }).text()
-}
-
-fn Player.resize(edit self, columns: Int, rows: Int) {
-  @session.resize((columns, rows))
-  @press("")
-}
-
-fn Player.wait_one_tick(edit self) {
-  @session.advance(tick)
-  @press("")
-}
-
-fn Player.wait(edit self, time: Duration) {
-  for _ in 0..time.ms() / tick.ms() { @wait_one_tick() }
+import ./player {
+  Player, after, at_final_scores, at_first_scores, at_forced_pass, down, escape, left, page_down,
+  page_up, reading_first_round, right, up,
 }
 
 // The whole screen, drawn without a Session, which is quicker.
@@ -47,19 +13,6 @@ pub fn screenshot(app: App) -> Frame {
   var frame = Frame.new((80, 24))
   draw_centered(edit frame, app)
   frame
-}
-
-fn after(keys: Str) -> Player {
-  var player = Player()
-  player.press(keys)
-  player
-}
-
-// You've played a 2, and have just been told that you can't outweigh Marge's 27.
-fn at_forced_pass() -> Player {
-  var player = after("\r")
-  while player.app.phase is not :your_turn(_) { player.wait_one_tick() }
-  player
 }
 
 test "the game begins with your lightest diver picked" {
@@ -195,10 +148,7 @@ test "a digit picks its smallest team, or the next size if it made this turn's p
 
 test "p passes, even with a team picked" {
   var player = Player()
-  while player.app.picked() is none or player.app.game.round.board.is_empty() {
-    player.press("\r ")
-  }
-
+  player.play_until(app => app.picked() is not none and not app.game.round.board.is_empty())
   before = player.app.game.round
   player.press("p")
   now = player.app.game.round
@@ -209,7 +159,7 @@ test "p passes, even with a team picked" {
 test "the opponents take their turns as time passes, and your keys wait for yours" {
   var player = after("\r\rp7")
   expect player.app.game.round.board.size == 1 and player.app.game.round.turn == 1
-  while player.app.is_animating() { player.wait_one_tick() }
+  player.watch()
   expect player.screen == after("\r ").screen
   expect player.screen.contains("1 seen")
 }
@@ -240,28 +190,16 @@ test "Space runs through a forced pass, and stops when you have something to pla
   expect player.screen == after("\r ").screen
 }
 
-// The arrows above the board, from left to right.
-fn Player.marks(self) -> List<Char> {
-  var found = List<(Int, Char)>()
-  for line in @screen.lines()[4..11] {
-    for column, char in line.char_list() {
-      if char is '↑' | '↓' { found.push((column, char)) }
-    }
-  }
-
-  found.sorted_by(((column, _)) => column).map(((_, char)) => char)
-}
-
 test "the arrows on the screen are what then happens, in that order" {
   set_time_limit(120s)
-  var player = Player(3), rng = random.new(3), checked = List<Char>()
+  var player = Player(3), rng = random.new(3), checked = List<Landing>()
   while not player.app.game.is_over() {
     if player.app.phase is :scores { player.press("\r ") }
     player.press(right.repeat(rng.below(4)) + up.repeat(rng.below(2)))
-    marks = player.marks()
+    arrows = player.read().arrows()
     player.press("\r")
 
-    var thrown = List<Char>()
+    var thrown = List<(Int, Landing)>()
     while player.app.phase is :diving(_) | :throwing(_) {
       before = player.app.game.round
       player.app.tick()
@@ -271,15 +209,15 @@ test "the arrows on the screen are what then happens, in that order" {
       lightest = before.board[0]
       went_home = now.hands[lightest.owner].size() > before.hands[lightest.owner].size()
       expect now.board == before.board[1..]
-      thrown.push(if went_home { '↑' } else { '↓' })
+      thrown.push((lightest.team.weight(), if went_home { :home } else { :pool }))
     }
 
-    expect thrown == marks
-    checked.extend(marks)
+    expect thrown == arrows
+    checked.extend(arrows.map(((_, landing)) => landing))
     player.press(" ")
   }
 
-  expect checked.has('↑') and checked.has('↓')
+  expect checked.has(:home) and checked.has(:pool)
 }
 
 test "a crowded board has a hit over each arrow" {
@@ -293,8 +231,7 @@ test "a crowded board has a hit over each arrow" {
 }
 
 test "the scores after a round show the cards that each player had left" {
-  var player = Player()
-  while player.app.phase is not :scores { player.press("\r ") }
+  var player = at_first_scores()
   lines = player.screen.lines()
   expect lines[4].contains("After round 1")
   for seat, left_over in player.app.game.round.hand_sizes() {
@@ -309,8 +246,7 @@ test "the scores after a round show the cards that each player had left" {
 
 test "Enter and Space are enough to play a whole game, and n starts another" {
   set_time_limit(120s)
-  var player = Player()
-  while not player.app.game.is_over() { player.press("\r ") }
+  var player = at_final_scores()
   player.press("\r")
   expect player.app.game.is_over() and player.screen.contains("Final scores")
   player.press("n")
@@ -318,11 +254,7 @@ test "Enter and Space are enough to play a whole game, and n starts another" {
 }
 
 // You always play the team that's picked at first.
-fn final_scores(seed: u64) -> List<[Int; 4]> {
-  var player = Player(seed)
-  while not player.app.game.is_over() { player.press("\r ") }
-  player.app.game.score_sheet()
-}
+fn final_scores(seed: u64) -> List<[Int; 4]> { at_final_scores(seed).app.game.score_sheet() }
 
 test "the same seed and moves give the scores that they always have" {
   set_time_limit(120s)
@@ -341,7 +273,7 @@ test "q quits at once before the first play, and asks after it" {
 test "q asks while the last round's winner is cheered, and the final scores then come as usual" {
   set_time_limit(120s)
   var player = Player()
-  while player.app.game.round_number() < 4 { player.press(" \r") }
+  player.play_until(app => app.game.round_number() == 4)
   while not player.screen.contains("Bruno has no cards left!") {
     if player.app.is_animating() { player.wait_one_tick() } else { player.press("\r") }
   }
@@ -356,13 +288,6 @@ test "q asks while the last round's winner is cheered, and the final scores then
   expect [0, 1, 2, 3].map(seat => player.read().points(seat)) == [13, 16, 5, 10]
   player.press(open + "q")
   expect player.session.has_quit()
-}
-
-// The same moment, after these keys.
-fn Player.trying(self, keys: Str) -> Player {
-  var other = Player { app: @app, session: ui.Session.new((80, 24)) }
-  other.press(keys)
-  other
 }
 
 // Whether q would ask now, on the table, in the log and on the rules page, with and without room.
@@ -387,8 +312,7 @@ test "q asks at every step from the first move until the final scores appear, an
   while not player.screen.contains("Final scores") {
     player.expect_q_to_ask(true)
     if player.app.is_animating() {
-      player.app.tick()
-      while player.app.ticks > 0 { player.app.tick() }
+      tick_through_phase(edit player.app)
       player.press("")
     } else {
       player.press("\r")
@@ -530,34 +454,9 @@ test "any keys, at any pace, leave a playable team picked" (seed: u64, choices: 
   }
 }
 
-fn Player.read(self) -> Screen { Screen(screenshot(@app)) }
-
-// The round's number, and the selected line's.
-fn Player.place(self) -> (Int, Int) {
-  [selected] = @read().listed().filter(row => row.is_selected) else panic("one line is selected")
-  (@screen.cut_text("Round ").1?.first_bytes(1).to_int() else panic("no round"), selected.number)
-}
-
-// The words of the selected line.
-fn Player.selected(self) -> Text {
-  @read().listed().first_where(row => row.is_selected)?.words else panic("none is selected")
-}
-
-fn Player.select(edit self, number: Int) {
-  now = @place().1
-  @press(if number < now { up.repeat(now - number) } else { down.repeat(number - now) })
-}
-
-fn Player.standing_out(self) -> List<Int> {
-  @read().listed().filter(row => row.stands_out).map(row => row.number)
-}
-
-// With seed 1, you've played the team that's picked at first, seven times.
-fn at_first_scores() -> Player { after("\r ".repeat(7)) }
-
 test "the log lists what happened, whether you skipped it or watched" {
   var player = after(each("\r ", "\r"))
-  while player.app.is_animating() { player.wait_one_tick() }
+  player.watch()
   player.press("l")
   expect player.read().listed().map(row => "{row.number} {row.words}") == [
     "1 The cards are dealt. You lead.",
@@ -605,8 +504,7 @@ test "the log shows the table as it stood just after the selected line" {
 }
 
 test "a round that's over stays face up, while the next is face down" {
-  var player = at_first_scores()
-  player.press("l")
+  var player = reading_first_round()
   player.select(1)
   dealt = player.read().logged_table()
   expect dealt[1..4] == [
@@ -639,7 +537,7 @@ test "the keys for playing do nothing in the log, and closing it shows the table
 
 test "a flight waits behind the log, and isn't listed until it lands" {
   var player = after("\r")
-  while player.app.phase is not :throwing(_) { player.wait_one_tick() }
+  player.wait_until(now => now.app.phase is :throwing(_))
   player.wait(400ms)
   in_flight = player.screen
   player.press("l ")
@@ -684,8 +582,7 @@ test "at the scores, the log has the whole round, and says whose passes were for
 }
 
 test "the selection moves by a line or a page, scrolls only as needed, and doesn't wrap" {
-  var player = at_first_scores()
-  player.press("l")
+  var player = reading_first_round()
   for (keys, first_listed, selected) in [
     (down + page_down, 42, 54),
     (up.repeat(12), 42, 42),
@@ -714,7 +611,7 @@ test "the arrows change round, and a new game starts an empty log" {
   expect player.place() == (2, 1)
 
   player.press("l")
-  while player.app.phase is not :scores or not player.app.game.is_over() { player.press("\r ") }
+  player.play_until(app => app.phase is :scores and app.game.is_over())
   player.press("ln")
   for number in reverse 1..=4 {
     expect player.place().0 == number and player.selected().ends_with(" out.")
@@ -816,14 +713,6 @@ test "every key that's offered does something, and arrows and digits are offered
   player.expect_offers_to_be_true()
 }
 
-// You always play the team that's picked at first, and then open the log at the scores.
-fn reading_first_round(seed: u64) -> Player {
-  var player = Player(seed)
-  while player.app.phase is not :scores { player.press("\r ") }
-  player.press("l")
-  player
-}
-
 fn Player.words_of(edit self, number: Int) -> Text {
   @select(number)
   @selected()
@@ -886,7 +775,7 @@ test "in a round under way, a line says so at once if the cards that you see pro
   // It's there while the team is still in the air.
   var watcher = Player(26)
   watcher.press("\r")
-  while watcher.app.game.log.size() < 7 { watcher.wait_one_tick() }
+  watcher.wait_until(now => now.app.game.log.size() >= 7)
   watcher.press("l")
   expect watcher.app.phase is :diving(_) and watcher.selected() == player.words_of(7)
 }
