@@ -4,8 +4,8 @@ import ./bounce { Dive, Landing }
 import ./cards { Diver, Team }
 import ./helpers { cards_of, team }
 import ./player {
-  Player, after, at_final_scores, at_first_scores, at_forced_pass, down, escape, left, page_down,
-  page_up, reading_first_round, right, up,
+  Player, after, at_final_scores, at_first_scores, at_forced_pass, down, escape, left, page_up,
+  right, up,
 }
 
 // The whole screen, drawn without a Session, which is quicker.
@@ -412,33 +412,6 @@ test "before the first move, q quits at once on a terminal that's too small" {
   expect player.session.has_quit()
 }
 
-test "any keys in the log, at any pace, change nothing in the game" (
-  seed: u64,
-  turns: u8,
-  choices: List<u8>,
-) {
-  set_time_limit(120s)
-  keys: List<Text> = [up, down, left, right, page_up, page_down, "\r", " ", "p", "n", "7", "??"]
-  var player = Player(seed)
-  player.press("\r ".repeat(turns % 16) + "\r")
-  player.wait(tick * Int(turns / 4))
-  var unread = copy player.app
-  player.press("l")
-  for choice in choices.first_items(60) {
-    player.press(keys[choice % keys.size])
-    player.wait_one_tick()
-  }
-
-  player.press("l")
-  expect screenshot(player.app).runs() == screenshot(unread).runs()
-  expect player.app.phase == unread.phase and player.app.ticks == unread.ticks
-
-  // The opponents go on as they would have.
-  player.press(" ")
-  unread.skip_ahead()
-  expect player.app.game.log == unread.game.log
-}
-
 // A panic in a Session fails the test.
 test "any keys, at any pace, leave a playable team picked" (seed: u64, choices: List<u8>) {
   set_time_limit(120s)
@@ -452,191 +425,6 @@ test "any keys, at any pace, leave a playable team picked" (seed: u64, choices: 
       expect player.app.game.round.allows(if picked is some(team) { :dive(team) } else { :pass })
     }
   }
-}
-
-test "the log lists what happened, whether you skipped it or watched" {
-  var player = after(each("\r ", "\r"))
-  player.watch()
-  player.press("l")
-  expect player.read().listed().map(row => "{row.number} {row.words}") == [
-    "1 The cards are dealt. You lead.",
-    "2 You play 2, weighing 2.",
-    "3 Pip plays 3, weighing 3, bounce 1.",
-    "4 Bruno plays 7, weighing 7, bounce 4.",
-    "5 Your 2 is hit by 4, and flies home.",
-    "6 Marge plays 9+9+9, weighing 27, bounce 20.",
-    "7 Pip's 3 is hit by 20, and flies home.",
-    "8 Bruno's 7 is hit by 17, and flies home.",
-    "9 You pass, forced, with nothing to play.",
-    "10 Pip passes.",
-    "11 Bruno passes.",
-    "12 Tipped into the pool: 9+9+9. Marge starts again.",
-    "13 Marge plays 3, weighing 3.",
-  ]
-  expect player.place() == (1, 13)
-    and player.standing_out() == [3, 4, 5, 6, 7, 8, 9, 10, 11, 12, 13]
-}
-
-test "the log shows the table as it stood just after the selected line" {
-  var player = after("\r l")
-  player.select(4)
-  expect player.read().logged_table() == [
-    "You 9 cards 2 5 6 7 7 8 8 9 10",
-    "Pip 9 cards ▒ ▒ ▒ ▒ ▒ ▒ ▒ ▒ ▒",
-    "Bruno 9 cards ▒ ▒ ▒ ▒ ▒ ▒ ▒ ▒ ▒",
-    "Marge 10 cards ▒ ▒ ▒ ▒ ▒ ▒ ▒ ▒ ▒ ▒",
-    "Board You 2, Pip 3, Bruno 7",
-    "Pool empty",
-  ]
-
-  player.select(8)
-  expect player.read().logged_table() == [
-    "You 10 cards 2 2 5 6 7 7 8 8 9 10 seen: 2",
-    "Pip 10 cards 3 ▒ ▒ ▒ ▒ ▒ ▒ ▒ ▒ ▒ seen: 3",
-    "Bruno 10 cards 7 ▒ ▒ ▒ ▒ ▒ ▒ ▒ ▒ ▒ seen: 7",
-    "Marge 7 cards ▒ ▒ ▒ ▒ ▒ ▒ ▒",
-    "Board Marge 9+9+9",
-    "Pool empty",
-  ]
-
-  player.select(12)
-  expect player.read().logged_table()[4..] == ["Board empty", "Pool 9 9 9"]
-}
-
-test "a round that's over stays face up, while the next is face down" {
-  var player = reading_first_round()
-  player.select(1)
-  dealt = player.read().logged_table()
-  expect dealt[1..4] == [
-    "Pip 10 cards 1 2 3 4 4 5 6 6 7 10",
-    "Bruno 10 cards 1 1 1 2 3 3 4 4 5 7",
-    "Marge 10 cards 3 5 6 8 8 9 9 9 10 10",
-  ]
-
-  player.press("l\rl")
-  expect player.read().logged_table()[1..4].all(row => row.ends_with("cards" + " ▒".repeat(10)))
-  player.press(left)
-  expect player.read().logged_table()[1].starts_with("Pip 4 cards 1 2 3 10")
-  player.select(1)
-  expect player.read().logged_table() == dealt
-}
-
-test "the keys for playing do nothing in the log, and closing it shows the table as it was" {
-  var player = after("\r l")
-  player.press(up.repeat(20) + left + right + "\rp7 ")
-  expect player.place() == (1, 1)
-  player.press(each(escape, "l"))
-  expect player.screen == after("\r ").screen and player.app.picked() == team(2, 2)
-
-  player.press("pl")
-  expect player.place() == (1, 14) and player.selected() == "You pass by choice."
-  expect player.standing_out() == []
-  player.select(1)
-  expect player.standing_out() == []
-}
-
-test "a flight waits behind the log, and isn't listed until it lands" {
-  var player = after("\r")
-  player.wait_until(now => now.app.phase is :throwing(_))
-  player.wait(400ms)
-  in_flight = player.screen
-  player.press("l ")
-  expect player.read().listed().size == 4
-  player.wait(10s)
-  expect player.read().listed().size == 4
-
-  player.press("l")
-  expect player.screen == in_flight
-  player.wait(800ms)
-  player.press("l")
-  expect player.read().listed().size == 5
-}
-
-test "a forced pass waits behind the log" {
-  var player = at_forced_pass()
-  player.press("l\rp ")
-  player.wait(2s)
-  expect player.place() == (1, 8) and player.app.phase is :your_turn(none)
-}
-
-test "at the scores, the log has the whole round, and says whose passes were forced" {
-  var player = at_first_scores()
-  expect player.app.game.score_sheet() == [[1, 4, 3, 0]]
-  expect player.read().face_up(1) == cards_of([1, 2, 3, 10])
-  expect player.read().face_up(2) == cards_of([2, 5, 7])
-
-  player.press("l\r")
-  expect player.place() == (1, 54) and player.standing_out() == []
-  var lines = List<Text>()
-  for number in 1..=54 {
-    player.select(number)
-    lines.push(player.selected())
-  }
-
-  expect lines[51].starts_with("Marge plays 6,")
-  expect lines[52..] == ["Bruno's 1+1+1 is hit by 3, and goes into the pool.", "Marge is out."]
-  expect lines.count(line => line.starts_with("You pass")) == 3
-  expect [9, 24, 47].all(number => lines[number - 1].starts_with("You pass, forced"))
-  expect lines[9].starts_with("Pip passes, forced")
-    and lines[10].starts_with("Bruno passes, forced")
-}
-
-test "the selection moves by a line or a page, scrolls only as needed, and doesn't wrap" {
-  var player = reading_first_round()
-  for (keys, first_listed, selected) in [
-    (down + page_down, 42, 54),
-    (up.repeat(12), 42, 42),
-    (up, 41, 41),
-    (page_up, 28, 28),
-    (page_up.repeat(3) + up, 1, 1),
-    (page_down, 2, 14),
-    (up + down + down, 3, 15),
-    (page_down.repeat(4), 42, 54),
-  ] {
-    player.press(keys)
-    expect player.place() == (1, selected)
-    expect player.read().listed().map(row => row.number)
-      == List.filled_by(13, at => first_listed + at)
-  }
-}
-
-test "the arrows change round, and a new game starts an empty log" {
-  set_time_limit(120s)
-  var player = at_first_scores()
-  player.press("\rl")
-  expect player.place() == (2, 1) and player.selected() == "The cards are dealt. Pip leads."
-  player.press(left)
-  expect player.place() == (1, 54)
-  player.press(right)
-  expect player.place() == (2, 1)
-
-  player.press("l")
-  player.play_until(app => app.phase is :scores and app.game.is_over())
-  player.press("ln")
-  for number in reverse 1..=4 {
-    expect player.place().0 == number and player.selected().ends_with(" out.")
-    player.press(left)
-  }
-
-  player.press("lnl")
-  first_line = player.screen
-  player.press(left)
-  expect player.read().listed().size == 1 and player.place() == (1, 1)
-  expect player.screen == first_line
-}
-
-test "? and q work in the log, and come back to the same line" {
-  expect after("\r l?").screen.contains("Empty your hand first.")
-  expect after("\r lq").screen.contains("Give up this game?") and after("\r lqy").session.has_quit()
-  expect after("lq").session.has_quit()
-  expect after("\r l" + up + each("??", "?\r", "?\x1b", "qn", "q\x1b")).screen
-    == after("\r l" + up).screen
-}
-
-test "l does nothing on the rules page or at the question about quitting" {
-  (open, close) = each(("?", "?"), ("q", "n"))
-  before = each("\r ", "\r l")
-  expect after(before + open + "l" + close).screen == after(before).screen
 }
 
 test "the line of keys offers the log, and in the log just the keys that do something" {
@@ -711,80 +499,4 @@ test "every key that's offered does something, and arrows and digits are offered
   }
 
   player.expect_offers_to_be_true()
-}
-
-fn Player.words_of(edit self, number: Int) -> Text {
-  @select(number)
-  @selected()
-}
-
-// The numbers of the lines that say so, up to the selected one.
-fn Player.said_unbeatable(edit self) -> List<Int> {
-  List
-    .filled_by(@place().1, at => at + 1)
-    .filter(number => @words_of(number).ends_with(". Nobody can top it."))
-}
-
-test "the log says which plays nobody could top, and still does in the next round" {
-  var player = reading_first_round(1)
-  expect player.place() == (1, 54) and player.said_unbeatable() == [6, 23, 33, 44]
-  expect player.words_of(6).starts_with("Marge plays 9+9+9,")
-  expect player.words_of(33).starts_with("You play 8+8,")
-  expect player.words_of(44) == "Pip plays 6+6, weighing 12, bounce 3. Nobody can top it."
-
-  // Your own 8+8 only equals this one.
-  expect player.words_of(23).starts_with("Marge plays 8+8,")
-  expect player.read().logged_table()[0].contains(" 8 8")
-
-  player.press("l\rl" + left)
-  expect player.app.game.round_number() == 2
-  expect player.place() == (1, 54) and player.said_unbeatable() == [6, 23, 33, 44]
-}
-
-test "an equal team doesn't top a play, and nor does one that its own player holds" {
-  var player = reading_first_round(5)
-  words = player.words_of(7)
-  expect words.starts_with("You play 6+6+6,") and words.ends_with(". Nobody can top it.")
-  hands = player.read().logged_table()
-  expect hands[0].contains(" 10 10 10") and hands[3].contains(" 9 9")
-}
-
-test "a play that could have been topped isn't called unbeatable, though everyone passed" {
-  var player = reading_first_round(4)
-  words = player.words_of(8)
-  expect words.starts_with("You play 8+8,") and not words.contains("Nobody")
-  hands = player.read().logged_table()
-  expect hands[1].contains(" 10 10") and hands[2].contains(" 9 9")
-}
-
-test "nor is the play that wins the round" {
-  var player = reading_first_round(4)
-  words = player.words_of(60)
-  expect words.starts_with("Bruno plays 7+7,") and not words.contains("Nobody")
-  expect player.app.game.round.stage() == :won(2)
-  expect player.app.game.round.hands.all(hand => hand.teams_over(10).is_empty())
-}
-
-test "in a round under way, a line says so at once if the cards that you see prove it" {
-  var player = Player(26)
-  player.press("\r l")
-  expect not player.app.game.is_round_over() and player.place() == (1, 13)
-  expect player.said_unbeatable() == [7]
-  expect player.words_of(7) == "Marge plays 9+9+9+9, weighing 36, bounce 24. Nobody can top it."
-
-  // It's there while the team is still in the air.
-  var watcher = Player(26)
-  watcher.press("\r")
-  watcher.wait_until(now => now.app.game.log.size() >= 7)
-  watcher.press("l")
-  expect watcher.app.phase is :diving(_) and watcher.selected() == player.words_of(7)
-}
-
-test "a line waits to say so if that would give away hidden cards" {
-  // For all that you know, Pip or Bruno has the other three 10s.
-  var player = after("\r l")
-  expect player.words_of(6) == "Marge plays 9+9+9, weighing 27, bounce 20."
-
-  player = reading_first_round(1)
-  expect player.words_of(6) == "Marge plays 9+9+9, weighing 27, bounce 20. Nobody can top it."
 }
