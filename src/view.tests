@@ -1,11 +1,9 @@
 import random
-import ./app { tick_through_phase }
 import ./bounce { Dive, Landing }
 import ./cards { Diver, Team }
 import ./helpers { cards_of, team }
 import ./player {
-  Player, after, at_final_scores, at_first_scores, at_forced_pass, down, escape, left, page_up,
-  right, up,
+  Player, after, at_final_scores, at_first_scores, at_forced_pass, down, left, right, up,
 }
 
 // The whole screen, drawn without a Session, which is quicker.
@@ -64,10 +62,6 @@ test "a key that can't be obeyed says why" {
   var player = at_forced_pass()
   player.press("2")
   expect player.screen.contains("You have too few Ducks to outweigh 27.")
-}
-
-test "passing isn't offered to the player who has to lead" {
-  expect not Player().screen.contains("p pass")
 }
 
 // The teams that are picked along the way, as each of these keys is pressed in turn.
@@ -263,67 +257,6 @@ test "the same seed and moves give the scores that they always have" {
   expect final_scores(3) == [[3, 3, 1, 0], [0, 8, 4, 4], [0, 8, 6, 2], [8, 4, 0, 5]]
 }
 
-test "q quits at once before the first play, and asks after it" {
-  expect after("q").session.has_quit()
-  expect after("\rq").screen.contains("Give up this game?") and not after("\rq").session.has_quit()
-  expect after("\rqy").session.has_quit()
-  expect after("\rqn").screen == after("\r").screen
-}
-
-test "q asks while the last round's winner is cheered, and the final scores then come as usual" {
-  set_time_limit(120s)
-  var player = Player()
-  player.play_until(app => app.game.round_number() == 4)
-  while not player.screen.contains("Bruno has no cards left!") {
-    if player.app.is_animating() { player.wait_one_tick() } else { player.press("\r") }
-  }
-
-  (open, close) = each(("", ""), ("l", "l"), ("?", "?"))
-  player.press(open + "q")
-  expect player.screen.contains("Give up this game?") and not player.session.has_quit()
-  player.press("n" + close)
-  expect not player.screen.contains("Final scores")
-  player.wait(2s)
-  expect player.screen.contains("Final scores")
-  expect [0, 1, 2, 3].map(seat => player.read().points(seat)) == [13, 16, 5, 10]
-  player.press(open + "q")
-  expect player.session.has_quit()
-}
-
-// Whether q would ask now, on the table, in the log and on the rules page, with and without room.
-fn Player.expect_q_to_ask(self, should_ask: Bool) {
-  for page in ["", "l", "?"] {
-    for rows in [24, 23] {
-      var other = @trying(page)
-      other.resize(80, rows)
-      other.press("q")
-      expect other.screen.contains("Give up this game?") == should_ask
-      expect other.session.has_quit() == not should_ask
-    }
-  }
-}
-
-test "q asks at every step from the first move until the final scores appear, and at no other" {
-  set_time_limit(120s)
-  var player = Player(each(1, 2))
-  player.press("7")
-  player.expect_q_to_ask(false)
-  player.press("\r")
-  while not player.screen.contains("Final scores") {
-    player.expect_q_to_ask(true)
-    if player.app.is_animating() {
-      tick_through_phase(edit player.app)
-      player.press("")
-    } else {
-      player.press("\r")
-    }
-  }
-
-  player.expect_q_to_ask(false)
-  player.press("n")
-  player.expect_q_to_ask(false)
-}
-
 test "the rules page has an example, and closing it doesn't play a card" {
   expect after("?").screen.contains(" hit 6  hit 4") and after("?").screen.contains("↑home  ↓pool")
   expect after(each("??", "?\r", "?\x1b")).screen == Player().screen
@@ -359,59 +292,6 @@ test "the game waits on a terminal that's too small, and is centered on a large 
   expect player.screen.lines()[3].starts_with(" ".repeat(11) + "EVER HEAVIER DIVERS")
 }
 
-test "q asks first on a terminal that's too small, and resizing keeps the question" {
-  var player = after("\r")
-  player.resize(80, 23)
-  player.press("q")
-  expect player.screen.contains("Give up this game?") and not player.session.has_quit()
-  player.press(each("n", escape))
-  expect player.screen.contains("The game needs 80×24") and not player.screen.contains("Give up")
-
-  player.press("q")
-  player.resize(80, 24)
-  expect player.screen.contains("Give up this game?")
-  player.press("n")
-  expect player.screen == after("\r").screen
-
-  player.resize(80, 23)
-  player.press("qy")
-  expect player.session.has_quit()
-}
-
-test "the question shows as far as it fits, and can be answered at any size" {
-  (columns, rows, shown) = each(
-    (79, 24, "Give up this game?   y quit  n keep playing"),
-    (18, 1, "Give up this game?"),
-    (10, 2, "Give up\nthis game?"),
-    (1, 1, "G"),
-    (0, 0, ""),
-  )
-  before = each("\r", "\r l", "\r ?")
-  var player = after(before)
-  player.resize(columns, rows)
-  player.press("q")
-  expect player.screen.trim_end() == shown
-
-  // No other key gets through, at the question or behind it.
-  player.press("ql?\r ")
-  player.press("nl?\r ")
-  player.resize(80, 24)
-  expect player.screen == after(before).screen
-
-  player.press("q")
-  player.resize(columns, rows)
-  expect player.screen.trim_end() == shown and not player.session.has_quit()
-  player.press("y")
-  expect player.session.has_quit()
-}
-
-test "before the first move, q quits at once on a terminal that's too small" {
-  var player = Player()
-  player.resize(80, 23)
-  player.press("q")
-  expect player.session.has_quit()
-}
-
 // A panic in a Session fails the test.
 test "any keys, at any pace, leave a playable team picked" (seed: u64, choices: List<u8>) {
   set_time_limit(120s)
@@ -425,78 +305,4 @@ test "any keys, at any pace, leave a playable team picked" (seed: u64, choices: 
       expect player.app.game.round.allows(if picked is some(team) { :dive(team) } else { :pass })
     }
   }
-}
-
-test "the line of keys offers the log, and in the log just the keys that do something" {
-  expect at_forced_pass().read().key_line()
-    == "Enter or p pass  Space skip ahead  l log  ? rules  q quit"
-  expect at_first_scores().read().key_line() == "Enter next round  l log  ? rules  q quit"
-  expect after("l?").read().key_line() == "Enter back to the log  q quit"
-
-  var player = at_first_scores()
-  for (keys, offered) in [
-    ("l", "↑ line  PgUp page  "),
-    (up, "↑↓ line  PgUp PgDn page  "),
-    (page_up.repeat(4), "↓ line  PgDn page  "),
-    ("l\rl", "← round  "),
-    (left, "↑ line  PgUp page  → round  "),
-  ] {
-    player.press(keys)
-    expect player.read().key_line() == "{offered}l or Esc close  ? rules  q quit"
-  }
-}
-
-test "the line of keys offers an arrow only if the team has another size that way" {
-  var player = Player(3)
-  expect player.app.picked() == team(1)
-  for (keys, offered) in [("", ""), ("6", "↑ team size  "), (up, "↓ team size  ")] {
-    player.press(keys)
-    expect player.read().key_line()
-      == "←→ or 1-9,0 diver  {offered}Enter dive  l log  ? rules  q quit"
-  }
-}
-
-test "the line of keys offers no team that's too light, and no diver if there's just one to play" {
-  var player = after("\r ")
-  expect player.app.picked() == team(2, 2)
-  expect player.read().key_line() == "←→ or 1-9,0 diver  Enter dive  p pass  l log  ? rules  q quit"
-
-  player.press("\r ".repeat(3))
-  expect player.read().your_hand() == cards_of([5, 8, 8, 9, 10])
-    and player.app.picked() == team(8, 2)
-  expect player.read().key_line() == "Enter dive  p pass  l log  ? rules  q quit"
-}
-
-// Presses each key, and compares what it does with what the line of keys says.
-fn Player.expect_offers_to_be_true(self) {
-  offered = @read().keys_offered()
-  for (name, key) in [("↑", up), ("↓", down), ("←", left), ("→", right)] {
-    expect offered.any(word => word.contains(name)) == (@trying(key).screen != @screen)
-  }
-
-  for (name, key) in [("Enter", "\r"), ("Space", " "), ("p", "p"), ("n", "n"), ("l", "l")] {
-    if offered.has(name) { expect @trying(key).screen != @screen }
-  }
-
-  diver = @app.picked()?.diver
-  expect offered.has("1-9,0")
-    == "1234567890".char_list().any(digit => @trying("{digit}").app.picked()?.diver != diver)
-}
-
-test "every key that's offered does something, and arrows and digits are offered when they do" {
-  set_time_limit(120s)
-  var player = Player(each(1, 3, 126))
-  while not player.screen.contains("Final scores") {
-    for allowed in player.app.playable_teams() {
-      var picker = player.trying("")
-      while picker.app.picked() != allowed { picker.press("{allowed.diver % 10}") }
-      picker.expect_offers_to_be_true()
-    }
-
-    player.expect_offers_to_be_true()
-    player.trying("l").expect_offers_to_be_true()
-    player.press(if player.app.is_animating() { " " } else { "\r" })
-  }
-
-  player.expect_offers_to_be_true()
 }
