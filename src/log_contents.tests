@@ -25,6 +25,15 @@ test "the log lists what happened, whether you skipped it or watched" {
     and player.standing_out() == [3, 4, 5, 6, 7, 8, 9, 10, 11, 12, 13]
 }
 
+test "the log's heading counts its lines, and its rule explains the • only if a line has one" {
+  var player = after("\r l")
+  expect player.read().heading().ends_with("Line 13 of 13")
+  expect player.read().rule_above_list().contains(" • since your last choice ")
+  player.press("lpl")
+  expect player.read().heading().ends_with("Line 14 of 14")
+  expect player.read().rule_above_list() == "─".repeat(80)
+}
+
 test "the log shows the table as it stood just after the selected line" {
   var player = after("\r l")
   player.select(4)

@@ -3,7 +3,9 @@ import clock { FakeRandom }
 import sockets { FakeSignals }
 import system { FakeEnv, FakeLog, FakeStdin, FakeStdout }
 import unix { FakeTerminal }
-import extra/tui
+import extra/tui { Frame }
+import ./helpers { cards_of }
+import ./reader { Screen }
 
 with Env = FakeEnv.new(),
   Log = FakeLog.new(),
@@ -22,11 +24,13 @@ test "q quits, and the terminal is put back" {
 }
 
 // What was on the screen just before the terminal was put back.
-fn last_screen() -> Text {
+fn last_frame() -> Frame {
   var pane = tui.Pane.new(80, 24, 0)
   _ = pane.push(Stdout.out.cut_bytes("\x1b[?1049l").0)
-  pane.frame(0).text()
+  pane.frame(0)
 }
+
+fn last_screen() -> Text { last_frame().text() }
 
 test "the rules come first" {
   run_as_written()
@@ -60,8 +64,33 @@ test "without --seed, each run has its own deal" {
   expect first_screen(luck: 1) == first_screen(luck: 1)
 }
 
-test "a seed has to be a whole number" {
-  Env.arguments = ["--seed", each("-1", "deep")]
+// Closes the rules, and presses these keys. They have to lead to where q quits at once.
+fn frame_after(seed: Str, keys: Str) -> Frame {
+  Env.arguments = ["--seed", seed]
+  with Stdout, Console = FakeStdout.new() {
+    Stdin.after(1s, "\r{keys}")
+    Stdin.after(2s, "q")
+    expect main() == 0
+    last_frame()
+  }
+}
+
+test "a new game begins as the next seed's does, with no rules page, and 0 follows the largest" {
+  run_as_written()
+  set_time_limit(120s)
+  (seed, next_seed, hand) = each(
+    ("1", "2", cards_of([1, 1, 2, 2, 4, 6, 6, 6, 9, 10])),
+    ("18446744073709551615", "0", cards_of([1, 3, 4, 4, 5, 6, 6, 6, 10, 10])),
+  )
+
+  // This is more than a game takes, and at the final scores Enter and Space do nothing.
+  new_game = frame_after(seed, "\r ".repeat(60) + "n")
+  expect new_game.runs() == frame_after(next_seed, "").runs()
+  expect Screen(new_game).your_hand() == hand
+}
+
+test "a seed has to be a whole number that fits in 64 bits" {
+  Env.arguments = ["--seed", each("-1", "deep", "18446744073709551616")]
   expect main() == 2
 }
 

@@ -1,8 +1,9 @@
 // A player who presses keys, waits and reads the screen. A Session runs the view with no terminal.
 import extra/term_ui as ui
+import extra/tui { Frame }
 import ./app { App }
 import ./reader { Screen }
-import ./view { screenshot, show, tick }
+import ./view { show, tick }
 
 pub const up = "\x1b[A"
 pub const down = "\x1b[B"
@@ -12,7 +13,13 @@ pub const page_up = "\x1b[5~"
 pub const page_down = "\x1b[6~"
 pub const escape = "\x1b"
 
-pub data Player { app: App, session: ui.Session, screen: Text = "" }
+// `frame` is what was last drawn, and `screen` is its text.
+pub data Player {
+  app: App,
+  session: ui.Session,
+  frame: Frame = Frame.new((80, 24)),
+  screen: Text = "",
+}
 
 // With seed 1, your hand is 2 2 5 6 7 7 8 8 9 10.
 pub fn Player.new(seed: u64 = 1) -> Player {
@@ -23,8 +30,8 @@ pub fn Player.new(seed: u64 = 1) -> Player {
 
 pub fn Player.press(edit self, keys: Str) {
   @session.send_keys(keys)
-  @screen =
-    @session.render((edit provider) => with ui.View = edit provider { show(edit @app) }).text()
+  @frame = @session.render((edit provider) => with ui.View = edit provider { show(edit @app) })
+  @screen = @frame.text()
 }
 
 // The same moment, after these keys.
@@ -52,6 +59,8 @@ pub fn Player.wait_until(edit self, is_done: fn(Player) -> Bool) {
   while not is_done(self) { @wait_one_tick() }
 }
 
+pub fn Player.wait_for(edit self, words: Str) { @wait_until(now => now.screen.contains(words)) }
+
 // Watches until the game needs a key.
 pub fn Player.watch(edit self) { @wait_until(now => not now.app.is_animating()) }
 
@@ -60,7 +69,14 @@ pub fn Player.play_until(edit self, is_done: fn(App) -> Bool) {
   while not is_done(@app) { @press("\r ") }
 }
 
-pub fn Player.read(self) -> Screen { Screen(screenshot(@app)) }
+// Plays the same teams without skipping anything, until these words are on the screen.
+pub fn Player.play_slowly_until(edit self, words: Str) {
+  while not @screen.contains(words) {
+    if @app.is_animating() { @wait_one_tick() } else { @press("\r") }
+  }
+}
+
+pub fn Player.read(self) -> Screen { Screen(@frame) }
 
 // Reading the log
 

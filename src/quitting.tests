@@ -13,9 +13,7 @@ test "q asks while the last round's winner is cheered, and the final scores then
   set_time_limit(120s)
   var player = Player()
   player.play_until(app => app.game.round_number() == 4)
-  while not player.screen.contains("Bruno has no cards left!") {
-    if player.app.is_animating() { player.wait_one_tick() } else { player.press("\r") }
-  }
+  player.play_slowly_until("Bruno has no cards left!")
 
   (open, close) = each(("", ""), ("l", "l"), ("?", "?"))
   player.press(open + "q")

@@ -56,6 +56,19 @@ pub fn Screen.face_up(self, seat: Seat) -> Cards {
 
 pub fn Screen.face_down(self, seat: Seat) -> Int { @panel_line(seat, 2).count("▒") }
 
+// The opponents whose panels have a heavy border.
+pub fn Screen.heavy_panels(self) -> List<Int> {
+  [1, 2, 3].filter(seat => @lines[1][27 * (seat - 1)] == '┏')
+}
+
+// The words at the bottom right of each panel, such as "played 7". They're empty if it has none.
+pub fn Screen.last_moves(self) -> List<Text> {
+  [1, 2, 3].map(seat => {
+    words = @panel_line(seat, 3).replace("─", " ").replace("━", " ").words().map(word => Text(word))
+    words[2..].join(" ")  // The first two are the count of cards.
+  })
+}
+
 // The number in "3 cards".
 pub fn Screen.hand_size(self, seat: Seat) -> Int {
   numbers_in(if seat == 0 { @text_at(0, 50, 30) } else { @panel_line(seat, 3) })[0]
@@ -83,6 +96,11 @@ fn Screen.cards_in_row(self, row: Int, count: fn(Str) -> Int) -> Cards {
 
 pub fn Screen.your_hand(self) -> Cards {
   @cards_in_row(21, text => text.count("○") + text.count("●"))
+}
+
+// The divers in your hand whose cards are faint.
+pub fn Screen.faint_divers(self) -> List<Int> {
+  @words.filter(word => word.row == 18 and word.style.dim).filter_map(word => word.text.to_int())
 }
 
 // Your cards that are marked like "2 seen".
@@ -201,6 +219,10 @@ pub fn Screen.listed(self) -> List<Listed> {
     words: @text_at(row, 8, 72).trim(),
   })
 }
+
+pub fn Screen.rule_above_list(self) -> Text { @text_at(9, 0, 80) }
+
+pub fn Screen.heading(self) -> Text { @text_at(0, 0, 80).trim() }
 
 pub fn Screen.key_line(self) -> Text { @text_at(23, 0, 80).trim() }
 

@@ -1,7 +1,8 @@
 // What the table shows at particular moments.
 import random
 import ./bounce { Landing }
-import ./player { Player, at_first_scores, right, up }
+import ./helpers { cards_of, team }
+import ./player { Player, after, at_first_scores, right, up }
 
 test "the arrows on the screen are what then happens, in that order" {
   set_time_limit(120s)
@@ -55,4 +56,58 @@ test "the scores after a round show the cards that each player had left" {
 
   player.press("\r")
   expect player.screen.contains("Round 2. Pip leads.") and not player.screen.contains("After round")
+}
+
+test "the panels show everyone's last move, until the board is cleared or the next round begins" {
+  var player = after("\r")
+  player.wait_for("Nothing in your hand weighs more than 27.")
+  expect player.read().last_moves() == ["played 3", "played 7", "played 9+9+9"]
+  player.wait_for("Everyone in!")
+  expect player.read().last_moves() == ["passed", "passed", "played 9+9+9"]
+  player.watch()
+  expect player.read().last_moves() == ["", "", "played 3"]
+
+  player.play_until(app => app.phase is :scores)
+  player.press("\r")
+  expect player.screen.contains("Round 2. Pip leads.")
+    and player.read().last_moves() == ["", "", ""]
+}
+
+test "an opponent's panel has a heavy border just while that opponent thinks" {
+  var player = Player()
+  expect player.read().heavy_panels() == []
+  player.press("\r")
+  player.wait_until(now => not now.read().heavy_panels().is_empty())
+  while not player.screen.contains("Pip plays") {
+    expect player.app.phase is :thinking and player.read().heavy_panels() == [1]
+    player.wait_one_tick()
+  }
+
+  expect player.read().message().trim()
+    == "Pip plays an Otter, weighing 3. The bounce is 3 − 2 = 1."
+  expect player.read().heavy_panels() == []
+  player.wait_until(now => not now.read().heavy_panels().is_empty())
+  expect player.read().heavy_panels() == [2]
+}
+
+test "the cards that you can't play are faint, and so is your whole hand once you've played" {
+  var player = after("\r \r ")
+  expect player.app.picked() == team(7, 2) and player.read().labels().last() == (10, "Marge")
+  expect player.read().your_hand() == cards_of([5, 6, 7, 7, 8, 8, 9, 10])
+  expect player.read().faint_divers() == [5, 6, 9, 10]
+  player.press("\r")
+  expect player.read().your_hand() == cards_of([5, 6, 8, 8, 9, 10])
+  expect player.read().faint_divers() == [5, 6, 8, 9, 10]
+}
+
+test "a board of eleven teams shows every weight, and as much of each owner's name as fits" {
+  set_time_limit(120s)
+  var player = Player(5069)
+  player.play_until(app => app.game.round_number() == 4)
+  player.play_slowly_until("Nothing in your hand weighs more than 20.")
+
+  labels = player.read().labels()
+  expect labels.map(((weight, _)) => weight) == [5, 6, 7, 8, 9, 10, 12, 14, 16, 18, 20]
+  expect labels.map(((_, owner)) => owner).join(" ")
+    == "You Pip Brun Marg You Marg You Pip Marg Pip Marg"
 }
