@@ -1,7 +1,6 @@
-// The state of the interface: the game, the team that you've picked, and how far along the current
-// animation is. This module knows nothing about the screen or the keys.
+// A game as you play it: the team that you've picked, the news, and how far along the current
+// animation is. This module knows nothing about the screen's pages or the keys.
 import ./art { animal }
-import ./bookmark { Bookmark }
 import ./bounce { Dive, Flight, top_weight }
 import ./cards { Diver, Seat, Team, TeamSize, seat_count }
 import ./commentary { describe_flight, describe_play, does }
@@ -9,7 +8,7 @@ import ./game { Game, is_after_move, your_seat }
 import ./round { Move, Round, there_is_always_a_move }
 import ./round_log { has_nothing_to_play }
 
-// What the screen is showing. A flight or a sweep changes the round when its animation ends, so
+// What is happening at the table. A flight or a sweep changes the round when its animation ends, so
 // the cards are counted in their new place as they land.
 pub type Phase =
   | your_turn(picked: Team?)  // With nothing to play, none is picked, and you're soon passed.
@@ -44,11 +43,6 @@ pub type App {
   pub readonly news: Text = "",
   // Why your last key did nothing.
   pub readonly warning: Text = "",
-  // Your place in the log, if that's open. The game waits meanwhile.
-  pub bookmark: Bookmark? = none,
-  // It also waits while either of these is true.
-  pub is_showing_rules: Bool = false,
-  pub is_asking_to_quit: Bool = false,
 }
   // A new app is in step with its round, and nothing that another module does can put it out.
   claim every pub method {

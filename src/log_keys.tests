@@ -120,7 +120,7 @@ test "any keys in the log, at any pace, change nothing in the game" (
   }
 
   player.press("l")
-  expect screenshot(player.app).runs() == screenshot(unread).runs()
+  expect player.frame.runs() == screenshot(unread).runs()
   expect player.app.phase == unread.phase and player.app.ticks == unread.ticks
 
   // The opponents go on as they would have.

@@ -7,6 +7,7 @@ import screen_io { ScreenIo }
 import terminal
 import extra/term_ui as ui
 import ./app { App }
+import ./layers { Layers }
 import ./view
 
 // Ever Heavier Divers, a card game against three computer players.
@@ -16,16 +17,20 @@ data Options {
 
 Options is cli.Cli { seed as "--seed N" }
 
+data State { app: App, layers: Layers }
+
 // How long the program has to finish after a signal such as SIGTERM.
 const time_to_stop = 5s
 
 // Takes over the terminal, runs the view until it ends, and then puts the terminal back.
-fn run_on_screen(edit app: App) -> ui.Ending {
+fn run_on_screen(edit state: State) -> ui.Ending {
   (ending, received) = terminal.full_screen(time_to_stop, screen => with ScreenIo = screen.io() {
     ui.run(
-      edit app,
+      edit state,
       ui.Options { uses_mouse: false },
-      (edit draft, edit provider) => with ui.View = edit provider { view.show(edit draft) },
+      (edit draft, edit provider) => with ui.View = edit provider {
+        view.show(edit draft.app, edit draft.layers)
+      },
     )
   })
 
@@ -36,9 +41,9 @@ fn run_on_screen(edit app: App) -> ui.Ending {
 
 fn main() -> u8 {
   options = cli.read<Options>("divers") catch e { return cli.report(e) }
-  var app = App.new(options.seed else Random.bytes(8).load_le64(0))
-  app.is_showing_rules = true
-  ending = run_on_screen(edit app) catch e {
+  seed = options.seed else Random.bytes(8).load_le64(0)
+  var state = State { app: App.new(seed), layers: Layers { page: :rules(none) } }
+  ending = run_on_screen(edit state) catch e {
     return io.report(1, "divers: can't use the terminal: {e}")
   }
 

@@ -2,6 +2,7 @@
 import extra/term_ui as ui
 import extra/tui { Frame }
 import ./app { App }
+import ./layers { Layers }
 import ./reader { Screen }
 import ./view { show, tick }
 
@@ -16,6 +17,7 @@ pub const escape = "\x1b"
 // `frame` is what was last drawn, and `screen` is its text.
 pub data Player {
   app: App,
+  layers: Layers = Layers {},
   session: ui.Session,
   frame: Frame = Frame.new((80, 24)),
   screen: Text = "",
@@ -30,13 +32,16 @@ pub fn Player.new(seed: u64 = 1) -> Player {
 
 pub fn Player.press(edit self, keys: Str) {
   @session.send_keys(keys)
-  @frame = @session.render((edit provider) => with ui.View = edit provider { show(edit @app) })
+  @frame = @session.render((edit provider) => with ui.View = edit provider {
+    show(edit @app, edit @layers)
+  })
+
   @screen = @frame.text()
 }
 
 // The same moment, after these keys.
 pub fn Player.trying(self, keys: Str) -> Player {
-  var other = Player { app: @app, session: ui.Session.new((80, 24)) }
+  var other = Player { app: @app, layers: @layers, session: ui.Session.new((80, 24)) }
   other.press(keys)
   other
 }

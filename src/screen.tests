@@ -4,6 +4,7 @@ import ./app { App, reshuffle, tick_through_phase }
 import ./bookmark { Bookmark }
 import ./bounce { Dive, Landing }
 import ./cards { Cards, Team }
+import ./layers { Page }
 import ./reader { Screen }
 import ./round { Round }
 import ./springboard { spots }
@@ -290,22 +291,21 @@ test "the words about each team that you could pick are what it would then do" {
   expect wins > 0
 }
 
-// Opens the log, and selects a line of this round, counting from 0.
-fn reading(take app: App, line: Int) -> App {
+// The log, with a line of this round selected, counting from 0.
+fn log_page_at(app: App, line: Int) -> Page {
   newest = Bookmark.at_newest(app.game)
-  app.bookmark = newest.moved(app.game, line - newest.line)
-  app
+  :log(newest.moved(app.game, line - newest.line))
 }
 
 test "until a round is over, nothing in its log depends on what's hidden from you" {
   set_time_limit(120s)
   var rng = random.new(1), changed = 0
   moments = moments_of_game(each(seeds))
-  for moment in moments {
-    if moment.game.is_round_over() { continue }
-    app = reading(moment, rng.below(moment.game.log.size()))
+  for app in moments {
+    if app.game.is_round_over() { continue }
+    page = log_page_at(app, rng.below(app.game.log.size()))
     other = reshuffle(app, edit rng)
-    expect screenshot(other).runs() == screenshot(app).runs()
+    expect screenshot(other, page).runs() == screenshot(app, page).runs()
     changed += Int(other.game.log != app.game.log)
   }
 
@@ -469,7 +469,7 @@ test "the log's lines and tables are those that were watched, during a round and
     }
 
     for line in lines {
-      screen = Screen(screenshot(reading(app, line)))
+      screen = Screen(screenshot(app, log_page_at(app, line)))
       expect screen.logged_table() == shown(tables[line], is_over)
       expect screen.listed().size == min(tables.size, 13)
       for row in screen.listed() {

@@ -7,6 +7,7 @@ import ./bookmark { Bookmark, page_size }
 import ./cards { seat_count }
 import ./commentary { describe_choice }
 import ./game { Game, round_count, your_seat }
+import ./layers { Layers, Page }
 import ./log_page { draw_log }
 import ./rules_page { draw_rules }
 import ./scene { draw_scene }
@@ -24,25 +25,39 @@ spec fn has_something_to_lose(app: App) -> Bool {
 }
 
 // This runs again after every key or timer, so it changes the state only inside handlers.
-pub fn show(edit app: App) {
+pub fn show(edit app: App, edit layers: Layers) {
   // Whatever is on the screen, only a y to the question gives up a game.
   claim before ui.quit() {
     if has_something_to_lose(old app) {
-      old app.is_asking_to_quit and last ui.is_pressed(key: :char('y')) returned true
+      old layers.is_asking_to_quit and last ui.is_pressed(key: :char('y')) returned true
     }
   }
 
+  // While the log or the rules are open, no key or timer changes the game, your pick or the
+  // animation. Nor does opening them.
+  claim if old layers.page is not :table or layers.page is not :table { identical(app, old app) }
+
   ui.with_size((columns, rows) => {
     has_room = columns >= screen_width and rows >= screen_height
-    if has_room {
-      ui.canvas((edit frame) => draw_centered(edit frame, app))
-    } else if app.is_asking_to_quit {
-      ui.canvas((edit frame) => draw_question(edit frame, app))
-    } else {
-      ask_for_room(columns, rows)
-    }
+    if layers.is_asking_to_quit {
+      ui.canvas((edit frame) => if has_room {
+        draw_centered(edit frame, app, layers.page, question_line())
+      } else {
+        draw_question_alone(edit frame)
+      })
 
-    handle_keys(edit app, has_room)
+      handle_answer(edit layers)
+    } else if has_room {
+      ui.canvas(
+        (edit frame) => draw_centered(edit frame, app, layers.page, key_line(app, layers.page))
+      )
+      handle_quit_key(app, edit layers)
+      layers.page = handle_page_keys(edit app, layers.page)
+    } else {
+      // The game waits, since nobody could see their cards or the preview.
+      ask_for_room(columns, rows)
+      handle_quit_key(app, edit layers)
+    }
   })
 }
 
@@ -53,64 +68,56 @@ fn ask_for_room(columns: Size, rows: Size) {
 }
 
 // Shows as much of the question about quitting as fits.
-fn draw_question(edit frame: Frame, app: App) {
-  for row, runs in tui.wrap(key_line(app), frame.columns) { frame.put_row(0, row, runs) }
+fn draw_question_alone(edit frame: Frame) {
+  for row, runs in tui.wrap(question_line(), frame.columns) { frame.put_row(0, row, runs) }
 }
 
-spec fn is_same_moment(a: App, b: App) -> Bool {
-  identical(a.game, b.game)
-    and a.phase == b.phase
-    and a.ticks == b.ticks
-    and a.is_picked_by_number == b.is_picked_by_number
-}
-
-fn handle_keys(edit app: App, has_room: Bool) {
-  // While the log is open, no key or timer changes the game, your pick or the animation.
-  claim if old app.bookmark is not none { is_same_moment(app, old app) }
-
-  // Nor does opening it.
-  claim if app.bookmark is not none { is_same_moment(app, old app) }
-
-  if app.is_asking_to_quit {
-    if ui.is_pressed(:char('y')) { ui.quit() }
-    if ui.is_pressed(:char('n')) or ui.is_pressed(:escape) { app.is_asking_to_quit = false }
-    return
-  }
-
+fn handle_quit_key(app: App, edit layers: Layers) {
   if ui.is_pressed(:char('q')) {
-    if app.is_under_way() { app.is_asking_to_quit = true } else { ui.quit() }
-  }
-
-  // The game waits, since nobody could see their cards or the preview.
-  if not has_room { return }
-
-  if ui.is_pressed(:char('?')) { app.is_showing_rules = not app.is_showing_rules }
-  if app.is_showing_rules {
-    if ui.is_pressed(:enter) or ui.is_pressed(:escape) { app.is_showing_rules = false }
-  } else if app.bookmark is some(place) {
-    app.bookmark = handle_log_keys(app.game, place)
-  } else if ui.is_pressed(:char('l')) {
-    app.bookmark = Bookmark.at_newest(app.game)
-  } else {
-    handle_game_keys(edit app)
+    if app.is_under_way() { layers.is_asking_to_quit = true } else { ui.quit() }
   }
 }
 
-// Returns your new place, or none if you've closed the log.
-fn handle_log_keys(played: Game, place: Bookmark) -> Bookmark? {
-  if ui.is_pressed(:char('l')) or ui.is_pressed(:escape) { return none }
-  if ui.is_pressed(:up) { return place.moved(played, -1) }
-  if ui.is_pressed(:down) { return place.moved(played, 1) }
-  if ui.is_pressed(:page_up) { return place.moved(played, -page_size) }
-  if ui.is_pressed(:page_down) { return place.moved(played, page_size) }
-  if ui.is_pressed(:left) { return place.turned(played, -1) }
-  if ui.is_pressed(:right) { return place.turned(played, 1) }
-  place
+fn handle_answer(edit layers: Layers) {
+  if ui.is_pressed(:char('y')) { ui.quit() }
+  if ui.is_pressed(:char('n')) or ui.is_pressed(:escape) { layers.is_asking_to_quit = false }
+}
+
+// This and the next three return the page that's then on top.
+fn handle_page_keys(edit app: App, page: Page) -> Page {
+  match page {
+    :table => handle_table_keys(edit app)
+    :log(place) => handle_log_keys(app.game, place)
+    :rules(log_below) => handle_rules_keys(log_below)
+  }
+}
+
+fn handle_rules_keys(log_below: Bookmark?) -> Page {
+  is_closed = ui.is_pressed(:char('?')) or ui.is_pressed(:enter) or ui.is_pressed(:escape)
+  if not is_closed { return :rules(log_below) }
+  if log_below is some(place) { :log(place) } else { :table }
+}
+
+fn handle_log_keys(played: Game, place: Bookmark) -> Page {
+  if ui.is_pressed(:char('?')) { return :rules(place) }
+  if ui.is_pressed(:char('l')) or ui.is_pressed(:escape) { return :table }
+  if ui.is_pressed(:up) { return :log(place.moved(played, -1)) }
+  if ui.is_pressed(:down) { return :log(place.moved(played, 1)) }
+  if ui.is_pressed(:page_up) { return :log(place.moved(played, -page_size)) }
+  if ui.is_pressed(:page_down) { return :log(place.moved(played, page_size)) }
+  if ui.is_pressed(:left) { return :log(place.turned(played, -1)) }
+  if ui.is_pressed(:right) { return :log(place.turned(played, 1)) }
+  :log(place)
+}
+
+fn handle_table_keys(edit app: App) -> Page {
+  if ui.is_pressed(:char('?')) { return :rules(none) }
+  if ui.is_pressed(:char('l')) { return :log(Bookmark.at_newest(app.game)) }
+  handle_game_keys(edit app)
+  :table
 }
 
 fn handle_game_keys(edit app: App) {
-  claim if old app.bookmark is none { app.bookmark is none }
-
   if app.is_animating() {
     if ui.every("tick", tick) { app.tick() }
     if ui.is_pressed(:char(' ')) { app.skip_ahead() }
@@ -135,17 +142,15 @@ fn handle_game_keys(edit app: App) {
   if ui.is_pressed(:char('p')) { app.pass() }
 }
 
-fn draw_centered(edit frame: Frame, app: App) {
+fn draw_centered(edit frame: Frame, app: App, page: Page, bottom_line: [Run]) {
   var picture = Frame.new((screen_width, screen_height))
-  if app.is_showing_rules {
-    draw_rules(edit picture)
-  } else if app.bookmark is some(place) {
-    draw_log(edit picture, app.game.log_of(place.round_index), place)
-  } else {
-    draw_game(edit picture, app)
+  match page {
+    :table => draw_game(edit picture, app)
+    :log(place) => draw_log(edit picture, app.game.log_of(place.round_index), place)
+    :rules(_) => draw_rules(edit picture)
   }
 
-  picture.put_row(1, screen_height - 1, key_line(app))
+  picture.put_row(1, screen_height - 1, bottom_line)
   frame.put_frame(
     max(frame.columns - screen_width, 0) / 2,
     max(frame.rows - screen_height, 0) / 2,
@@ -201,72 +206,70 @@ fn draw_messages(edit frame: Frame, app: App) {
   }
 }
 
-// The keys that work now, and what they do.
-fn key_help(app: App) -> List<(Text, Text)> {
-  if app.is_asking_to_quit { return [("y", "quit"), ("n", "keep playing")] }
-  if app.is_showing_rules {
-    return [("Enter", if app.bookmark is none { "play" } else { "back to the log" }), ("q", "quit")]
-  }
+// Some keys, and what they do.
+data Offer { keys: Text, action: Text }
 
-  keys = if app.bookmark is some(place) {
-    log_key_help(app.game, place)
-  } else {
-    game_key_help(app)
-  }
-
-  keys.filter(((key, _)) => not key.is_empty()) + [("?", "rules"), ("q", "quit")]
+// The keys that work now on this page.
+fn key_line(app: App, page: Page) -> List<Run> {
+  (rules, quit) = (Offer { keys: "?", action: "rules" }, Offer { keys: "q", action: "quit" })
+  runs_of(match page {
+    :table => table_offers(app) + [Offer { keys: "l", action: "log" }, rules, quit]
+    :log(place) => log_offers(app.game, place) + [rules, quit]
+    :rules(none) => [Offer { keys: "Enter", action: "play" }, quit]
+    :rules(some(_)) => [Offer { keys: "Enter", action: "back to the log" }, quit]
+  })
 }
 
-fn log_key_help(played: Game, place: Bookmark) -> List<(Text, Text)> {
-  can_go_up = place.moved(played, -1) != place
-  can_go_down = place.moved(played, 1) != place
-  [
-    (offer("↑", can_go_up) + offer("↓", can_go_down), "line"),
-    ((offer("PgUp ", can_go_up) + offer("PgDn", can_go_down)).trim_end(), "page"),
-    (
-      offer("←", place.turned(played, -1) != place) + offer("→", place.turned(played, 1) != place),
-      "round",
-    ),
-    ("l or Esc", "close"),
-  ]
+// This takes the place of the line of keys.
+fn question_line() -> List<Run> {
+  [Run { text: "Give up this game?   ", style: alert }]
+    + runs_of([Offer { keys: "y", action: "quit" }, Offer { keys: "n", action: "keep playing" }])
 }
 
-// A key that does nothing is left blank, and `key_help` drops an action that has no keys.
-fn offer(key: Str, does_work: Bool) -> Text {
-  if does_work { key } else { "" }
-}
-
-fn game_key_help(app: App) -> List<(Text, Text)> {
-  diving_keys: List<(Text, Text)> = [
-    (offer("←→ or 1-9,0", app.playable_divers().size > 1), "diver"),
-    (
-      offer("↑", app.resized_team(1) is not none) + offer("↓", app.resized_team(-1) is not none),
-      "team size",
-    ),
-    ("Enter", "dive"),
-  ]
-  keys: List<(Text, Text)> = match app.phase {
-    :your_turn(some(_)) if app.game.round.allows(:pass) => diving_keys + [("p", "pass")]
-    :your_turn(some(_)) => diving_keys
-    :your_turn(none) => [("Enter or p", "pass"), ("Space", "skip ahead")]
-    :scores if app.game.is_over() => [("n", "new game")]
-    :scores => [("Enter", "next round")]
-    else => [("Space", "skip ahead")]
-  }
-
-  keys + [("l", "log")]
-}
-
-fn key_line(app: App) -> List<Run> {
+fn runs_of(offers: [Offer]) -> List<Run> {
   var runs = List<Run>()
-  if app.is_asking_to_quit {
-    runs.push(Run { text: "Give up this game?   ", style: alert })
-  }
-
-  for (key, action) in key_help(app) {
-    runs.push(Run { text: key, style: bold })
-    runs.push(Run { text: " {action}  ", style: faint })
+  for offer in offers {
+    runs.push(Run { text: offer.keys, style: bold })
+    runs.push(Run { text: " {offer.action}  ", style: faint })
   }
 
   runs
+}
+
+fn table_offers(app: App) -> List<Offer> {
+  skip = Offer { keys: "Space", action: "skip ahead" }
+  match app.phase {
+    :your_turn(some(_)) => diving_offers(app)
+    :your_turn(none) => [Offer { keys: "Enter or p", action: "pass" }, skip]
+    :scores if app.game.is_over() => [Offer { keys: "n", action: "new game" }]
+    :scores => [Offer { keys: "Enter", action: "next round" }]
+    else => [skip]
+  }
+}
+
+fn diving_offers(app: App) -> List<Offer> {
+  var offers = List<Offer>()
+  if app.playable_divers().size > 1 { offers.push(Offer { keys: "←→ or 1-9,0", action: "diver" }) }
+  (can_grow, can_shrink) = (app.resized_team(1) is not none, app.resized_team(-1) is not none)
+  offer_pair(edit offers, [("↑", can_grow), ("↓", can_shrink)], "team size")
+  offers.push(Offer { keys: "Enter", action: "dive" })
+  if app.game.round.allows(:pass) { offers.push(Offer { keys: "p", action: "pass" }) }
+  offers
+}
+
+fn log_offers(played: Game, place: Bookmark) -> List<Offer> {
+  (can_go_up, can_go_down) = (place.moved(played, -1) != place, place.moved(played, 1) != place)
+  (has_earlier, has_later) = (place.turned(played, -1) != place, place.turned(played, 1) != place)
+  var offers = List<Offer>()
+  offer_pair(edit offers, [("↑", can_go_up), ("↓", can_go_down)], "line")
+  offer_pair(edit offers, [("PgUp", can_go_up), ("PgDn", can_go_down)], "page", separator: " ")
+  offer_pair(edit offers, [("←", has_earlier), ("→", has_later)], "round")
+  offers.push(Offer { keys: "l or Esc", action: "close" })
+  offers
+}
+
+// Offers the action with whichever of its two keys work, unless neither does.
+fn offer_pair(edit offers: List<Offer>, pair: [(Str, Bool); 2], action: Str, separator: Str = "") {
+  working = pair.filter(((_, does_work)) => does_work).map(((key, _)) => key)
+  if not working.is_empty() { offers.push(Offer { keys: working.join(separator), action }) }
 }

@@ -2,9 +2,9 @@
 import ./player { Player, after, at_forced_pass }
 
 // The whole screen, drawn without a Session, which is quicker.
-pub fn screenshot(app: App) -> Frame {
+pub fn screenshot(app: App, page: Page = :table) -> Frame {
   var frame = Frame.new((80, 24))
-  draw_centered(edit frame, app)
+  draw_centered(edit frame, app, page, key_line(app, page))
   frame
 }
 
