@@ -9,6 +9,7 @@ pub const screen_height = 24
 pub const plain = Style {}
 pub const bold = Style { bold: true }
 pub const faint = Style { dim: true }
+pub const alert = Style { color: :red, bold: true }
 
 pub data Animal { name: Str, plural: Str, face: Str }
 

@@ -1,4 +1,3 @@
-// Which keys the bottom line offers.
 import ./helpers { cards_of, team }
 import ./player { Player, after, at_first_scores, at_forced_pass, down, left, page_up, right, up }
 

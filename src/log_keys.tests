@@ -1,10 +1,11 @@
 // Opening the log, moving through it and closing it, while the game waits.
 import ./helpers { team }
+import ./keys { tick }
 import ./player {
   Player, after, at_first_scores, at_forced_pass, down, escape, left, page_down, page_up,
   reading_first_round, right, up,
 }
-import ./view { screenshot, tick }
+import ./view { screenshot }
 
 test "the log's selection moves by a line or a page, scrolls only as needed, and doesn't wrap" {
   var player = reading_first_round()

@@ -2,9 +2,10 @@
 import extra/term_ui as ui
 import extra/tui { Frame }
 import ./app { App }
+import ./keys { tick }
 import ./layers { Layers }
 import ./reader { Screen }
-import ./view { show, tick }
+import ./view { show }
 
 pub const up = "\x1b[A"
 pub const down = "\x1b[B"

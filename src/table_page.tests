@@ -1,4 +1,3 @@
-// What the table shows at particular moments.
 import random
 import ./bounce { Landing }
 import ./helpers { cards_of, team }
