@@ -1,10 +1,6 @@
-import ./helpers { team }
+import ./helpers { dive, team }
 
-const three_teams = [
-  Dive { owner: 0, team: team(2) },
-  Dive { owner: 1, team: team(3) },
-  Dive { owner: 2, team: team(2, 2) },
-]
+const three_teams = [dive(0, 2), dive(1, 3), dive(2, 2, 2)]
 
 fn landings(bounce: Int) -> List<Landing> {
   preview(three_teams, bounce).map(flight => flight.landing)

@@ -1,6 +1,6 @@
-import ./helpers { cards_of, team }
+import ./helpers { cards_of, dive, team }
 
-const pile = [Dive { owner: 0, team: team(2) }, Dive { owner: 1, team: team(3) }]
+const pile = [dive(0, 2), dive(1, 3)]
 const full_hand = cards_of([4, 4, 5, 8, 9])
 
 test "a choice says what it weighs and what it throws" {
@@ -20,7 +20,7 @@ test "a last play says whether it really wins" {
 }
 
 test "a last play still wins if it only flings other people's cards home" {
-  others_first = [Dive { owner: 1, team: team(2) }, Dive { owner: 0, team: team(3) }]
+  others_first = [dive(1, 2), dive(0, 3)]
 
   // Pip's 2 goes home each time. Your 3 stays, then goes into the pool, and then comes back.
   expect describe_choice(others_first, cards_of([7]), team(7)).1.contains("wins the round")
@@ -34,13 +34,13 @@ test "a play that leaves a card in your hand promises nothing" {
 }
 
 test "a bounce that's too long for one line is summed up" {
-  tall_pile = List.filled_by(7, at => Dive { owner: 3, team: team(at + 2) })
-  expect describe_choice(tall_pile, cards_of([1, 7, 7, 7, 7]), team(7, 4)).1
+  seven_singles = List.filled_by(7, at => dive(3, at + 2))
+  expect describe_choice(seven_singles, cards_of([1, 7, 7, 7, 7]), team(7, 4)).1
     == "It throws 5 teams: 4 home and 1 into the pool, as marked above."
 }
 
 test "plays and flights are described as they happen" {
-  expect describe_play(pile, Dive { owner: 2, team: team(3, 3) })
+  expect describe_play(pile, dive(2, 3, 3))
     == "Bruno plays three Otters, weighing 9. The bounce is 9 − 3 = 6."
   expect preview(pile, 6).map(describe_flight) == [
     "A bounce of 6 is at least twice 2, so your 2 flies home.",
@@ -48,7 +48,7 @@ test "plays and flights are described as they happen" {
   ]
 }
 
-const bruno_ones = Dive { owner: 2, team: team(1, 3) }
+const bruno_ones = dive(2, 1, 3)
 
 test describe_event {
   :dealt(0)                        => "The cards are dealt. You lead."
@@ -65,10 +65,10 @@ test describe_event {
 }
 
 test "a sweep that's too long for one line is counted, and even the whole deck fits" {
-  tall_pile = List.filled_by(10, at => Dive { owner: 3, team: team(at + 1, at / 4 + 1) })
-  expect describe_event(:swept(tall_pile, 3))
+  ten_teams = List.filled_by(10, at => dive(3, at + 1, at / 4 + 1))
+  expect describe_event(:swept(ten_teams, 3))
     == "Tipped in: 1 2 3 4 2×5 2×6 2×7 2×8 3×9 3×10. Marge starts again."
 
-  deck = List.filled_by(10, at => Dive { owner: 3, team: team(at + 1, 4) })
+  deck = List.filled_by(10, at => dive(3, at + 1, 4))
   expect describe_event(:swept(deck, 3)).char_count() <= event_width
 }

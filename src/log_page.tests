@@ -1,10 +1,9 @@
 import ./game { Game }
-import ./helpers { team }
+import ./helpers { dive, seventeen_teams, team }
 import ./reader { Screen }
-import ./springboard { tall_pile }
 
 test "the most crowded board fits above the pool, even if all its owners had long names" {
-  board = tall_pile().last_items(each(1..=17)).map(dive => Dive { ..dive, owner: 3 })
+  board = seventeen_teams().last_items(each(1..=17)).map(dive => Dive { ..dive, owner: 3 })
   var frame = Frame.new((80, 24))
   draw_board_rows(edit frame, board)
   teams = board.map(dive => "Marge {team_label(dive.team)}")
@@ -19,11 +18,7 @@ test "a pool that's too full to spell out is counted" {
 }
 
 test "the longest line about a play fits in 80 columns" {
-  line = Line {
-    ..Game.new(1).log.line(0),
-    event: :played(Dive { owner: 3, team: team(10, 4) }, 39),
-    is_unbeatable: true,
-  }
+  line = Line { ..Game.new(1).log.line(0), event: :played(dive(3, 10, 4), 39), is_unbeatable: true }
 
   var frame = Frame.new((80, 24))
   draw_line(edit frame, list_row, 1000, line, is_selected: true)

@@ -1,9 +1,8 @@
 // Picking a team with the arrows and the digits.
 import random
-import ./bounce { Dive }
 import ./cards { Diver, Team }
 import ./game { your_seat }
-import ./helpers { cards_of, team }
+import ./helpers { cards_of, dive, team }
 import ./player { Player, after, at_forced_pass, down, left, right, up }
 
 test "the game begins with your lightest diver picked" {
@@ -31,8 +30,8 @@ test "the first press of a digit picks one card, though the turn began with that
   expect after("2").app.picked() == team(2)
   expect after("22").app.picked() == team(2, 2)
   expect after("222").app.picked() == team(2)
-  expect after("2\r").app.game.round.board == [Dive { owner: 0, team: team(2) }]
-  expect after("2ll2\r").app.game.round.board == [Dive { owner: 0, team: team(2, 2) }]
+  expect after("2\r").app.game.round.board == [dive(0, 2)]
+  expect after("2ll2\r").app.game.round.board == [dive(0, 2, 2)]
 }
 
 test "a pick that an arrow made doesn't count as a press of its digit" {

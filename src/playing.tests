@@ -1,6 +1,5 @@
 // Passing, waiting and skipping ahead, and playing whole games.
-import ./bounce { Dive }
-import ./helpers { team }
+import ./helpers { dive, team }
 import ./player { Player, after, at_final_scores, at_forced_pass }
 
 test "p passes, even with a team picked" {
@@ -40,7 +39,7 @@ test "Space runs through a forced pass, and stops when you have something to pla
   var player = at_forced_pass()
   player.press(" ")
   expect player.screen == after("\r ").screen and player.app.picked() == team(2, 2)
-  expect player.app.game.round.board == [Dive { owner: 3, team: team(3) }]
+  expect player.app.game.round.board == [dive(3, 3)]
 
   player.wait(10s)
   player.press(" ")

@@ -1,7 +1,11 @@
 // Reads a screen back as a player would, from its characters and colors alone.
 import extra/tui { Frame, Style }
-import ./bounce { Landing }
+import ./bounce { Dive, Landing }
 import ./cards { Cards, Seat, Team }
+
+pub fn lines_of(frame: Frame) -> List<Text> {
+  frame.text().lines().map(line => Text(line.trim_end()))
+}
 
 // Some characters in one style, with no space among them.
 data Word { text: Text, column: Int, row: Int, style: Style }
@@ -112,6 +116,11 @@ pub fn Screen.pool(self) -> Cards { @cards_in_row(15, text => text.count("●"))
 
 // Each diver on the board from left to right, and the seat whose color it wears.
 pub fn Screen.divers_on_board(self) -> List<(Int, Int)> { @divers_between(0, 63) }
+
+// What the reader finds where these teams are drawn.
+pub fn divers_of(dives: [Dive]) -> List<(Int, Int)> {
+  dives.flat_map(dive => List.filled(dive.team.size, (Int(dive.team.diver), Int(dive.owner))))
+}
 
 // The divers beside the board, who are waiting to jump.
 pub fn Screen.divers_waiting(self) -> List<(Int, Int)> { @divers_between(63, 80) }

@@ -1,7 +1,7 @@
 import random { Rng }
 import ./app { App }
 import ./cards { Diver }
-import ./helpers { cards_of, team }
+import ./helpers { cards_of, dive, team }
 import ./round { reshuffle_round, round_with }
 
 // The same log as far as you could tell at the time, with other hidden cards and reasons.
@@ -17,8 +17,6 @@ pub fn reshuffle_log(take log: RoundLog, edit rng: Rng) -> RoundLog {
 }
 
 fn events_of(app: App) -> List<Event> { app.game.log.entries.map(entry => entry.event) }
-
-fn dive(owner: Seat, diver: Int, size: Int = 1) -> Dive { Dive { owner, team: team(diver, size) } }
 
 // With seed 1, you've played a 2 and the game has run on to your next real choice.
 fn at_second_choice() -> App {

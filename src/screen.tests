@@ -5,7 +5,7 @@ import ./bookmark { Bookmark }
 import ./bounce { Dive, Landing }
 import ./cards { Cards, Team }
 import ./layers { Page }
-import ./reader { Screen }
+import ./reader { Screen, divers_of }
 import ./round { Round }
 import ./springboard { spots }
 import ./view { screenshot }
@@ -45,10 +45,6 @@ fn screen_at(take app: App, progress: F64) -> Screen {
 // swept hasn't left the board yet, and one that's played has landed on it.
 fn screen_at_rest(app: App) -> Screen {
   screen_at(app, if app.phase is :diving(_) { 0.9 } else { 0.0 })
-}
-
-fn divers_of(dives: [Dive]) -> List<(Int, Int)> {
-  dives.flat_map(dive => List.filled(dive.team.size, (Int(dive.team.diver), Int(dive.owner))))
 }
 
 test "the cards on the screen are those of the round" {

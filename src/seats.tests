@@ -1,6 +1,5 @@
 import ./helpers { cards_of, team }
-
-fn lines_of(frame: Frame) -> List<Text> { frame.text().lines().map(line => Text(line.trim_end())) }
+import ./reader { lines_of }
 
 fn pip_with(hand_size: Size, face_up: [Diver], last_move: Move?) -> List<Text> {
   var frame = Frame.new((80, 24))
