@@ -22,3 +22,9 @@ pub fn seventeen_teams() -> List<Dive> {
   teams.dedup_by(each_team => each_team.weight())
   List.filled_by(teams.size, at => Dive { owner: at % 4, team: teams[at] })
 }
+
+// These two repeat art.stet on purpose, so that a slip there can't change what a test expects.
+pub const seat_names: List<Text> = ["You", "Pip", "Bruno", "Marge"]
+
+// Such as "4+4".
+pub fn spelled_out(divers: Team) -> Text { "{divers.diver}+".repeat(divers.size).trim_suffix("+") }

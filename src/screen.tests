@@ -3,17 +3,16 @@ import random
 import ./app { App, reshuffle, tick_through_phase }
 import ./bookmark { Bookmark }
 import ./bounce { Dive, Landing }
-import ./cards { Cards, Team }
+import ./cards { Team }
+import ./helpers { seat_names, spelled_out }
 import ./layers { Page }
+import ./log_model { LogModel }
 import ./reader { Screen, divers_of }
-import ./round { Round }
 import ./springboard { spots }
 import ./view { screenshot }
 
 // A game has a few hundred moments, and takes most of a second to play and draw.
 const seeds: List<u64> = [1, 2, 3, 4, 5, 6, 7, 8]
-
-const names: List<Text> = ["You", "Pip", "Bruno", "Marge"]
 
 // The app as each phase of a game begins. You play at random, but lean toward light divers, which
 // builds taller piles.
@@ -171,7 +170,8 @@ test "the arrows are the throws to come, before a play, after it and all through
 
     board = app.game.round.board
     if spots(board).any(spot => spot.is_tower) { continue }  // See springboard.tests.
-    expect screen.labels() == board[leaving..].map(dive => (dive.team.weight(), names[dive.owner]))
+    expect screen.labels()
+      == board[leaving..].map(dive => (dive.team.weight(), seat_names[dive.owner]))
   }
 
   expect landings.size == 2
@@ -224,14 +224,14 @@ test "everyone's points are the cards that they've been left with, and the lowes
 
     for seat in 0..4 {
       is_lowest = totals[seat] == totals.min()
-      var row: List<Text> = if is_lowest { ["★", names[seat]] } else { [names[seat]] }
+      var row: List<Text> = if is_lowest { ["★", seat_names[seat]] } else { [seat_names[seat]] }
       for score in left_over[seat] {
         row.push(if score == 0 { "out" } else { "{score}" })
       }
 
       row.push("{totals[seat]}")
       expect screen.score_row(seat) == row
-      expect screen.verdict().contains(names[seat]) == is_lowest
+      expect screen.verdict().contains(seat_names[seat]) == is_lowest
     }
 
     expect screen.verdict().contains(" win") == (left_over[0].size == 4)
@@ -243,9 +243,9 @@ test "everyone's points are the cards that they've been left with, and the lowes
 // Such as "Pip's 4+4 home".
 fn in_words(throw: Throw) -> Text {
   Dive { owner, team } = throw.dive
-  whose = if owner == 0 { "your" } else { "{names[owner]}'s" }
+  whose = if owner == 0 { "your" } else { "{seat_names[owner]}'s" }
   where_to = if throw.landing is :home { "home" } else { "into the pool" }
-  "{whose} {spelled(team)} {where_to}"
+  "{whose} {spelled_out(team)} {where_to}"
 }
 
 fn picking(take app: App, team: Team) -> App {
@@ -308,171 +308,27 @@ test "until a round is over, nothing in its log depends on what's hidden from yo
   expect changed > moments.size / 2
 }
 
-fn spelled(team: Team) -> Text { "{team.diver}+".repeat(team.size).trim_suffix("+") }
-
-// What happened at this one of a round's tables, worked out from the tables alone. The last table
-// of a round that's over is there twice.
-fn told(tables: [Round], at: Int, is_over: Bool) -> Text {
-  now = tables[at]
-  if at == 0 {
-    return "The cards are dealt. {with_verb(now.turn, "lead", "s")}."
-  }
-
-  before = tables[at - 1]
-  if now == before {
-    winner = now.hands.find_where(hand => hand.size() == 0) else panic("nobody is out")
-    return "{names[winner]} {if winner == 0 { "are" } else { "is" }} out."
-  }
-
-  if now.board.size > before.board.size {
-    team = now.board[before.board.size].team
-    bounce = before.board.last().map(top => ", bounce {team.weight() - top.team.weight()}") else ""
-    remark = if is_sure_to_stand(tables, at, is_over) { " Nobody can top it." } else { "" }
-    return "{with_verb(before.turn, "play", "s")} {spelled(team)}, weighing {team.weight()}{bounce}.{remark}"
-  }
-
-  if now.board.is_empty() {
-    pile = before.board.map(dive => spelled(dive.team)).join(", ")
-    restart = "{with_verb(now.turn, "start", "s")} again."
-    in_full = "Tipped into the pool: {pile}. {restart}"
-    var tipped = now.pool
-    for index, count in before.pool.counts { tipped.counts[index] -= count }
-    return if in_full.size <= 72 { in_full } else { "Tipped in:{counted(tipped)}. {restart}" }
-  }
-
-  if now.board.size < before.board.size {
-    Dive { owner, team } = before.board[0]
-    whose = if owner == 0 { "Your" } else { "{names[owner]}'s" }
-    where_to = if now.pool == before.pool { "flies home" } else { "goes into the pool" }
-    return "{whose} {spelled(team)} is hit by {before.bounce}, and {where_to}."
-  }
-
-  passes = with_verb(before.turn, "pass", "es")
-  if before.turn != 0 and not is_over { return "{passes}." }
-  if had_a_play(before) { "{passes} by choice." } else { "{passes}, forced, with nothing to play." }
-}
-
-// Lets the bounce of the play at this table finish, and looks in the other three hands. Until the
-// round is over, an opponent may first swap cards that you've never seen with the other two.
-fn is_sure_to_stand(tables: [Round], at: Int, is_over: Bool) -> Bool {
-  var table = copy tables[at]
-  play = table.board[table.board.size - 1]
-  while table.stage() is :bouncing(_) { table.throw_next() }
-  if table.stage() is :won(_) { return false }
-
-  latest = tables[tables.size - 1]
-  for seat in 0..4 {
-    if seat == play.owner { continue }
-    for diver in 1..=10 {
-      var count = Int(table.hands[seat].count(diver))
-      if seat != 0 and not is_over {
-        to_give = never_seen(latest, seat).count(card => card != diver)
-        to_take = [1, 2, 3]
-          .filter(other => other != seat)
-          .sum(other => never_seen(latest, other).count(card => card == diver))
-        count += min(to_give, to_take)
-      }
-
-      if diver * count > play.team.weight() { return false }
-    }
-  }
-
-  true
-}
-
-// The cards in this hand that you didn't watch fly into it.
-fn never_seen(table: Round, seat: Int) -> List<Int> {
-  var cards = List<Int>()
-  for at, count in table.hands[seat].counts {
-    cards.grow_by(count - table.remembered[seat].counts[at], at + 1)
-  }
-
-  cards
-}
-
-fn with_verb(seat: Int, verb: Str, ending: Str) -> Text {
-  "{names[seat]} {verb}{if seat == 0 { "" } else { ending }}"
-}
-
-fn had_a_play(table: Round) -> Bool {
-  top = table.board.last()?.team.weight() else 0
-  counts = table.hands[table.turn].counts
-  List.filled_by(10, at => (at + 1) * counts[at]).any(weight => weight > top)
-}
-
-// Each card with a space before it.
-fn spaced(cards: Cards) -> Text {
-  List.filled_by(10, at => " {at + 1}".repeat(cards.counts[at])).join("")
-}
-
-// The same where there's no room, with "3×9" for three 9s.
-fn counted(cards: Cards) -> Text {
-  List
-    .filled_by(10, at => match cards.counts[at] {
-      0 => ""
-      1 => " {at + 1}"
-      count => " {count}×{at + 1}"
-    })
-    .join("")
-}
-
-fn shown(table: Round, is_over: Bool) -> List<Text> {
-  hands = List.filled_by(4, seat => {
-    (hand, seen) = (table.hands[seat], table.remembered[seat])
-    cards = if seat == 0 or is_over {
-      spaced(hand)
-    } else {
-      spaced(seen) + " ▒".repeat(hand.size() - seen.size())
-    }
-
-    mark = if seen.size() > 0 { " seen:{spaced(seen)}" } else { "" }
-    "{names[seat]} {hand.size().with_noun("card", "cards")}{cards}{mark}"
-  })
-
-  teams = table.board.map(dive => "{names[dive.owner]} {spelled(dive.team)}").join(", ")
-  pool = if spaced(table.pool).size <= 73 { spaced(table.pool) } else { counted(table.pool) }
-  hands + [
-    "Board {if teams.is_empty() { "empty" } else { teams }}",
-    "Pool{if pool.is_empty() { " empty" } else { pool }}",
-  ]
-}
-
 test "the log's lines and tables are those that were watched, during a round and after it" {
   set_time_limit(120s)
-  var rng = random.new(1), tables = List<Round>(), first_fresh = 0
+  var rng = random.new(1), model = LogModel.new()
   for app in moments_of_game(each(seeds)) {
-    (now, is_over) = (app.game.round, app.game.is_round_over())
-    if tables.last() != now {
-      if tables.last() is some(before) and before.stage() is :won(_) {
-        (tables, first_fresh) = ([], 0)
-      }
-
-      if tables.last() is some(before)
-          and before.turn == 0
-          and now.turn == 1
-          and had_a_play(before) {
-        first_fresh = tables.size + 1
-      }
-
-      tables.grow_by(if is_over { 2 } else { 1 }, now)
-    }
-
-    expect Bookmark.at_newest(app.game).line == tables.size - 1
+    model.watch(app.game.round)
+    expect Bookmark.at_newest(app.game).line == model.size() - 1
     lines: List<Int> = if app.phase is :scores {
-      List.filled_by(tables.size, at => at)
+      List.filled_by(model.size(), at => at)
     } else {
-      [tables.size - 1, rng.below(tables.size)]
+      [model.size() - 1, rng.below(model.size())]
     }
 
     for line in lines {
       screen = Screen(screenshot(app, log_page_at(app, line)))
-      expect screen.logged_table() == shown(tables[line], is_over)
-      expect screen.listed().size == min(tables.size, 13)
+      expect screen.logged_table() == model.table_rows(line)
+      expect screen.listed().size == min(model.size(), 13)
       for row in screen.listed() {
         at = row.number - 1
         expect row.is_selected == (at == line)
-        expect row.stands_out == (not is_over and at >= first_fresh)
-        expect row.words == told(tables, at, is_over)
+        expect row.stands_out == model.stands_out(at)
+        expect row.words == model.words(at)
       }
     }
   }
