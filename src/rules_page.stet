@@ -3,7 +3,7 @@ import extra/tui { Frame, Style }
 import ./art { plain, put_centered, screen_width }
 import ./bounce { Dive, preview }
 import ./cards { Team }
-import ./springboard { draw_board, draw_pile, draw_team, waiting_spot }
+import ./springboard { draw_board, draw_pile, draw_waiting }
 
 const introduction = [
   "Empty your hand first. Play one diver or a matched team, and outweigh the last",
@@ -49,7 +49,7 @@ pub fn draw_rules(edit frame: Frame) {
 
   draw_board(edit frame)
   draw_pile(edit frame, example_pile, preview(example_pile, 6))
-  _ = draw_team(edit frame, example_play, waiting_spot, feet_row: 9)
+  draw_waiting(edit frame, example_play)
 
   for at, line in bounce_rules { frame.put(1, 15 + at, line, plain) }
 }

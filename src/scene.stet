@@ -7,15 +7,14 @@ import ./cards { Seat }
 import ./game { your_seat }
 import ./seats { hand_position }
 import ./springboard {
-  Spot, board_row, draw_board, draw_bunting, draw_pile, draw_pool, draw_standing, draw_team, spots,
-  waiting_spot, water_row,
+  Spot, draw_board, draw_bunting, draw_pile, draw_pool, draw_standing, draw_team, draw_waiting,
+  spots, standing_row, waiting_row, waiting_spot, water_row,
 }
 
 // A team's middle column, and the row of its feet.
 type Point = (Int, Int)
 
-const standing_row = board_row - 1
-const waiting_point: Point = (waiting_spot.middle, standing_row - 1)
+const waiting_point: Point = (waiting_spot.middle, waiting_row)
 
 // The share of an animation that's spent in the air. The rest shows the landing.
 const air_time = 0.7
@@ -37,12 +36,7 @@ pub fn draw_scene(edit frame: Frame, app: App) {
   match app.phase {
     :diving(dive) if flown < 1.0 => draw_arrival(edit frame, current.board, dive, flown)
     :throwing(flight) => {
-      for at, spot in spots(current.board) {
-        if at > 0 {
-          draw_standing(edit frame, current.board[at], spot, flights.get(at))
-        }
-      }
-
+      draw_pile(edit frame, current.board, flights, in_air: 1)
       draw_flight(edit frame, flight, spots(current.board)[0], flown)
     }
     :sweeping => for at, spot in spots(current.board) {
@@ -51,14 +45,7 @@ pub fn draw_scene(edit frame: Frame, app: App) {
     else => draw_pile(edit frame, current.board, flights)
   }
 
-  if app.picked() is some(team) {
-    _ = draw_team(
-      edit frame,
-      Dive { owner: your_seat, team },
-      waiting_spot,
-      feet_row: waiting_point.1,
-    )
-  }
+  if app.picked() is some(team) { draw_waiting(edit frame, Dive { owner: your_seat, team }) }
 }
 
 // A bigger bounce presses down more of the board.
@@ -70,12 +57,8 @@ fn bend(app: App, flown: F64) -> Size {
 fn draw_arrival(edit frame: Frame, board: [Dive], newest: Dive, flown: F64) {
   placed = spots(board)
   for at, before in spots(board[..board.size - 1]) {
-    draw_standing(
-      edit frame,
-      board[at],
-      Spot { ..placed[at], middle: between(before.middle, placed[at].middle, flown) },
-      none,
-    )
+    middle = between(before.middle, placed[at].middle, flown)
+    draw_standing(edit frame, board[at], Spot { ..placed[at], middle })
   }
 
   spot = placed[board.size - 1]
@@ -122,7 +105,7 @@ fn draw_plunge(edit frame: Frame, dive: Dive, spot: Spot, flown: F64) {
 fn draw_in_air(edit frame: Frame, dive: Dive, spot: Spot, point: Point) {
   (middle, feet_row) = point
   legs = if feet_row % 2 == 0 { "< >" } else { "| |" }
-  _ = draw_team(edit frame, dive, Spot { ..spot, middle }, feet_row, legs)
+  draw_team(edit frame, dive, Spot { ..spot, middle }, feet_row, legs)
 }
 
 // A point on the way from `start` to `end`, which at its middle is `height` rows above the straight

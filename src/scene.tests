@@ -1,4 +1,5 @@
 import ./reader { lines_of }
+import ./springboard { board_row }
 
 fn scene_lines(app: App) -> List<Text> {
   var frame = Frame.new((80, 24))

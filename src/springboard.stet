@@ -3,12 +3,15 @@ import extra/tui { Frame, Style }
 import ./art {
   animal, bold, diver_column, faint, put_centered, screen_width, seat_name, seat_style,
 }
-import ./bounce { Dive, Flight }
+import ./bounce { Dive, Flight, Landing }
 import ./cards { Cards, copies_of_each, heaviest_diver, seat_count }
 
 const bunting_row = 4
 pub const board_row = 11
 pub const water_row = 14
+
+// The row of the feet of a team that stands on the board.
+pub const standing_row = board_row - 1
 
 // The board ends just before this column. A diver's four cards make at most two teams of different
 // weights, so there's room for every team at three columns each.
@@ -39,78 +42,96 @@ pub fn spots(board: [Dive]) -> List<Spot> {
   })
 }
 
-// Where a team waits before it jumps.
+// Where a team waits before it jumps, and the row of its feet there.
 pub const waiting_spot = Spot { middle: 71, width: 16 }
+pub const waiting_row = standing_row - 1
 
-pub const standing_legs = "/ \\"
+const standing_legs = "/ \\"
 
-// Returns the row of the highest head.
-pub fn draw_team(
-  edit frame: Frame,
-  dive: Dive,
-  spot: Spot,
-  feet_row: Int = board_row - 1,
-  legs: Str = standing_legs,
-) -> Int {
+// Between the feet and the head is a row for each diver of a tower, or else just one.
+fn head_row(dive: Dive, spot: Spot, feet_row: Int) -> Int {
+  feet_row - 1 - if spot.is_tower { dive.team.size } else { 1 }
+}
+
+pub fn draw_team(edit frame: Frame, dive: Dive, spot: Spot, feet_row: Int, legs: Str) {
   style = seat_style(dive.owner)
-  (abreast, high) = if spot.is_tower { (1, dive.team.size) } else { (dive.team.size, 1) }
-  head_row = feet_row - high - 1
+  abreast = if spot.is_tower { 1 } else { dive.team.size }
+  top = head_row(dive, spot, feet_row)
   for place in 0..abreast {
     left = spot.middle - 2 * abreast + 1 + 4 * place
-    frame.put(left, head_row, animal(dive.team.diver).face, Style { ..style, bold: true })
-    for row in head_row + 1..feet_row {
+    frame.put(left, top, animal(dive.team.diver).face, Style { ..style, bold: true })
+    for row in top + 1..feet_row {
       frame.put(left, row, " {dive.team.diver}".pad_end(3), Style { ..style, reverse: true })
     }
 
     frame.put(left, feet_row, legs, style)
   }
-
-  head_row
 }
 
-// Draws a team that stands on the board, with its weight and owner below. If it's going to be
-// thrown, the place where it will land and how hard it will be hit are marked above.
-pub fn draw_standing(edit frame: Frame, dive: Dive, spot: Spot, flight: Flight?) {
-  head_row = draw_team(edit frame, dive, spot)
+pub fn draw_waiting(edit frame: Frame, dive: Dive) {
+  draw_team(edit frame, dive, waiting_spot, waiting_row, standing_legs)
+}
+
+// Draws a team that stands on the board, with its weight and owner below.
+pub fn draw_standing(edit frame: Frame, dive: Dive, spot: Spot) {
+  draw_team(edit frame, dive, spot, standing_row, standing_legs)
   owner = seat_name(dive.owner).first_bytes(spot.width - 1)
   put_centered(edit frame, spot.middle, board_row + 1, "{dive.team.weight()}", bold)
   put_centered(edit frame, spot.middle, board_row + 2, owner, seat_style(dive.owner))
-
-  if flight is some(due) { draw_marks(edit frame, due, spot, head_row - 1) }
 }
 
-// Draws an arrow in this row, and its hit above it. The tallest towers reach the bunting, where
-// only a bare number fits between the flags.
-fn draw_marks(edit frame: Frame, flight: Flight, spot: Spot, row: Int) {
-  (arrow, style) = match flight.landing {
-    :home => ("↑", Style { color: :yellow, bold: true })
-    :pool => ("↓", Style { color: :numbered(39), bold: true })
-  }
+// A team that's going to be thrown is marked with an arrow for where it will land, and above that
+// with how hard it will be hit. A tall tower pushes these into the bunting, where only a bare
+// number fits between the flags.
+type MarkLayout =
+  | in_the_open
+  | hit_in_bunting   // over a tower of three
+  | both_in_bunting  // over a tower of four, where the opponents are just above the arrow
 
+table mark_layout(rows_under_bunting: Int) -> MarkLayout {
+  0    => :both_in_bunting
+  1    => :hit_in_bunting
+  else => :in_the_open
+}
+
+data Arrow { symbol: Str, style: Style }
+
+table arrow_for(landing: Landing) -> Arrow {
+  :home => Arrow { symbol: "↑", style: Style { color: :yellow, bold: true } }
+  :pool => Arrow { symbol: "↓", style: Style { color: :numbered(39), bold: true } }
+}
+
+fn draw_marks(edit frame: Frame, flight: Flight, spot: Spot) {
+  arrow_row = head_row(flight.dive, spot, standing_row) - 1
   number = "{flight.force}"
-  if row == bunting_row {
-    // The opponents are just above, so the number goes beside the arrow.
-    left = between_flags(spot, spot.middle + 1, number.size)
-    frame.put(left - 1, row, arrow, style)
-    frame.put(left, row, number, faint)
-    return
+  match mark_layout(arrow_row - bunting_row) {
+    :in_the_open => {
+      draw_arrow(edit frame, flight.landing, spot, arrow_row)
+      put_centered(edit frame, spot.middle, arrow_row - 1, spot.fit("hit {number}", number), faint)
+    }
+    :hit_in_bunting => {
+      draw_arrow(edit frame, flight.landing, spot, arrow_row)
+      left = between_flags(spot, spot.middle - number.size / 2, number.size)
+      frame.put(left, bunting_row, number, faint)
+    }
+    :both_in_bunting => {
+      arrow = arrow_for(flight.landing)
+      left = between_flags(spot, spot.middle + 1, number.size)
+      frame.put(left - 1, bunting_row, arrow.symbol, arrow.style)
+      frame.put(left, bunting_row, number, faint)
+    }
   }
+}
 
-  mark = if spot.width > 5 { "{arrow}{flight.landing.name}" } else { arrow }
-  put_centered(edit frame, spot.middle, row, mark, style)
-  if row - 1 == bunting_row {
-    left = between_flags(spot, spot.middle - number.size / 2, number.size)
-    frame.put(left, row - 1, number, faint)
-  } else {
-    hit = "hit {number}"
-    put_centered(
-      edit frame,
-      spot.middle,
-      row - 1,
-      if hit.size < spot.width { hit } else { number },
-      faint,
-    )
-  }
+// Such as "↑home".
+fn draw_arrow(edit frame: Frame, landing: Landing, spot: Spot, row: Int) {
+  Arrow { symbol, style } = arrow_for(landing)
+  put_centered(edit frame, spot.middle, row, spot.fit("{symbol}{landing.name}", symbol), style)
+}
+
+// Chooses the full text if that leaves a column between this team's marks and the next team's.
+fn Spot.fit(self, full: Str, short: Str) -> Str {
+  if full.char_count() < @width { full } else { short }
 }
 
 // Moves a text that would begin at `left` just enough to fit between the two flags over this spot.
@@ -126,9 +147,14 @@ pub fn draw_bunting(edit frame: Frame) {
   }
 }
 
-// The flights are those of the lightest teams, in the same order as the board.
-pub fn draw_pile(edit frame: Frame, board: [Dive], flights: [Flight]) {
-  for at, spot in spots(board) { draw_standing(edit frame, board[at], spot, flights.get(at)) }
+// The flights are those of the lightest teams, in the same order as the board. The first `in_air`
+// teams have taken off, so their places are left empty.
+pub fn draw_pile(edit frame: Frame, board: [Dive], flights: [Flight], in_air: Size = 0) {
+  for at, spot in spots(board) {
+    if at < in_air { continue }
+    draw_standing(edit frame, board[at], spot)
+    if flights.get(at) is some(flight) { draw_marks(edit frame, flight, spot) }
+  }
 }
 
 // The last `bent` columns of the board are pressed down.
