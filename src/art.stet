@@ -1,7 +1,7 @@
 // The names, faces and colors that the screen is made of.
 import extra/tui { Color, Frame, Style }
 import ./cards { Cards, Diver, Seat, Team }
-import ./game { opponent_at }
+import ./game { opponent_at, round_count }
 
 pub const screen_width = 80
 pub const screen_height = 24
@@ -9,6 +9,7 @@ pub const screen_height = 24
 pub const plain = Style {}
 pub const bold = Style { bold: true }
 pub const faint = Style { dim: true }
+pub const title_style = Style { color: :yellow, bold: true }
 pub const alert = Style { color: :red, bold: true }
 
 pub data Animal { name: Str, plural: Str, face: Str }
@@ -72,6 +73,19 @@ pub fn put_centered(edit frame: Frame, middle: Int, row: Int, text: Str, style: 
 // `end` is the column after the text's last.
 pub fn put_before(edit frame: Frame, end: Int, row: Int, text: Str, style: Style) {
   frame.put(end - text.char_count(), row, text, style)
+}
+
+// The top row of the table and of the log.
+pub fn put_heading(
+  edit frame: Frame,
+  title: Str,
+  round_number: Int,
+  status: Str,
+  status_style: Style,
+) {
+  frame.put(1, 0, title, title_style)
+  frame.put(34, 0, "Round {round_number} of {round_count}", plain)
+  put_before(edit frame, screen_width - 1, 0, status, status_style)
 }
 
 pub data Area { left: Int, top: Int, width: Size, height: Size }

@@ -1,16 +1,15 @@
 // Draws the log of one round, under the table as it stood just after the selected line.
 import extra/tui { Frame, Style }
 import ./art {
-  bold, cards_label, faint, plain, put_before, screen_width, seat_name, seat_style,
+  bold, cards_label, faint, plain, put_before, put_heading, screen_width, seat_name, seat_style,
   short_cards_label, team_label,
 }
 import ./bookmark { Bookmark, page_size }
 import ./bounce { Dive }
 import ./cards { Cards, Seat, seat_count }
 import ./commentary { describe_line, event_width }
-import ./game { round_count }
 import ./round_log { Line, RoundLog }
-import ./seats { append_cards }
+import ./seats { put_cards }
 
 const board_row = 5
 const pool_row = 8
@@ -22,9 +21,8 @@ const indent = 8
 const fresh = Style { color: :yellow, bold: true }
 
 pub fn draw_log(edit frame: Frame, log: RoundLog, place: Bookmark) {
-  frame.put(1, 0, "THE LOG", Style { color: :yellow, bold: true })
-  frame.put(34, 0, "Round {place.round_index + 1} of {round_count}", plain)
-  put_before(edit frame, screen_width - 1, 0, "Line {place.line + 1} of {log.size()}", plain)
+  status = "Line {place.line + 1} of {log.size()}"
+  put_heading(edit frame, "THE LOG", place.round_index + 1, status, plain)
 
   selected = log.line(place.line)
   for seat in 0..seat_count { draw_hand_row(edit frame, seat, selected) }
@@ -45,8 +43,8 @@ fn draw_hand_row(edit frame: Frame, seat: Seat, line: Line) {
   row = 1 + seat
   size = line.hand_sizes[seat]
   frame.put(1, row, seat_name(seat), Style { ..seat_style(seat), bold: true })
-  frame.put(indent, row, size.with_noun("card", "cards").pad_end(10), plain)
-  append_cards(edit frame, line.face_up[seat], size, seat_style(seat))
+  frame.put(indent, row, size.with_noun("card", "cards"), plain)
+  put_cards(edit frame, indent + 10, row, line.face_up[seat], size, seat_style(seat))
   if line.remembered[seat].size() > 0 {
     frame.put(44, row, "seen: {cards_label(line.remembered[seat])}", Style { color: :yellow })
   }

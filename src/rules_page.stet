@@ -1,6 +1,6 @@
 // The page that explains the game. It's shown at the start, and again for `?`.
-import extra/tui { Frame, Style }
-import ./art { plain, put_centered, screen_width }
+import extra/tui { Frame }
+import ./art { plain, put_centered, screen_width, title_style }
 import ./bounce { Dive, preview }
 import ./cards { Team }
 import ./springboard { draw_board, draw_pile, draw_waiting }
@@ -38,10 +38,13 @@ const example_pile = [
 const example_play = Dive { owner: 0, team: Team { diver: 5, size: 2 } }
 
 pub fn draw_rules(edit frame: Frame) {
-  put_centered(edit frame, screen_width / 2, 0, "E V E R   H E A V I E R   D I V E R S", Style {
-    color: :yellow,
-    bold: true,
-  })
+  put_centered(
+    edit frame,
+    screen_width / 2,
+    0,
+    "E V E R   H E A V I E R   D I V E R S",
+    title_style,
+  )
 
   for at, line in introduction { frame.put(1, 2 + at, line, plain) }
 

@@ -64,20 +64,29 @@ pub fn draw_panel(edit frame: Frame, panel: Panel) {
 
   // Four Whales among ten cards leave no room for a margin.
   margin = if panel.face_up.count(heaviest_diver) == 4 { 1 } else { 2 }
-  frame.put(left + margin, 2, "", style)
-  append_cards(edit frame, panel.face_up, panel.hand_size, style)
+  put_cards(edit frame, left + margin, 2, panel.face_up, panel.hand_size, style)
 }
 
 // Writes a hand in one row, with the cards that aren't face up last.
-pub fn append_cards(edit frame: Frame, face_up: Cards, hand_size: Size, style: Style) {
+pub fn put_cards(
+  edit frame: Frame,
+  left: Int,
+  row: Int,
+  face_up: Cards,
+  hand_size: Size,
+  style: Style,
+) {
+  var column = left
   for diver in 1..=heaviest_diver {
     for _ in 0..face_up.count(diver) {
-      frame.append("{diver}", Style { ..style, reverse: true })
+      label = "{diver}"
+      frame.put(column, row, label, Style { ..style, reverse: true })
       frame.append(" ", style)
+      column += label.size + 1
     }
   }
 
-  frame.append("▒ ".repeat(hand_size - face_up.size()).trim_end(), style)
+  frame.put(column, row, "▒ ".repeat(hand_size - face_up.size()).trim_end(), style)
 }
 
 // Divers that aren't in any of the `playable` teams are faint.

@@ -1,10 +1,10 @@
 // Draws the game as it's played: the seats, the springboard, the news and the scores.
-import extra/tui { Frame, Style }
+import extra/tui { Frame }
 import ./app { App }
-import ./art { alert, bold, plain, put_before, screen_width, seat_style }
+import ./art { alert, bold, plain, put_heading, seat_style }
 import ./cards { seat_count }
 import ./commentary { describe_choice }
-import ./game { round_count, your_seat }
+import ./game { your_seat }
 import ./scene { draw_scene }
 import ./scoreboard { draw_scores }
 import ./seats { Panel, draw_hand, draw_panel }
@@ -40,11 +40,16 @@ pub fn draw_table(edit frame: Frame, app: App) {
 }
 
 fn draw_heading(edit frame: Frame, app: App) {
-  frame.put(1, 0, "EVER HEAVIER DIVERS", Style { color: :yellow, bold: true })
-  frame.put(34, 0, "Round {app.game.round_number()} of {round_count}", plain)
   cards_left = app.game.round.hands[your_seat].size().with_noun("card", "cards")
   points = app.game.total(your_seat).with_noun("point", "points")
-  put_before(edit frame, screen_width - 1, 0, "You: {cards_left}, {points}", seat_style(your_seat))
+  status = "You: {cards_left}, {points}"
+  put_heading(
+    edit frame,
+    "EVER HEAVIER DIVERS",
+    app.game.round_number(),
+    status,
+    seat_style(your_seat),
+  )
 }
 
 fn draw_messages(edit frame: Frame, app: App) {
