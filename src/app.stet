@@ -4,9 +4,8 @@ import ./art { animal }
 import ./bounce { Dive, Flight, top_weight }
 import ./cards { Diver, Seat, Team, TeamSize, seat_count }
 import ./commentary { describe_flight, describe_play, does }
-import ./game { Game, is_after_move, your_seat }
-import ./round { Move, Round, there_is_always_a_move }
-import ./round_log { has_nothing_to_play }
+import ./game { Game, your_seat }
+import ./round { Move, Round, has_nothing_to_play, is_after_move, there_is_always_a_move }
 
 // What is happening at the table. A flight or a sweep changes the round when its animation ends, so
 // the cards are counted in their new place as they land.
@@ -60,7 +59,7 @@ pub type App {
   }
   // Only dealing again leaves a round, and a round that's over stays as it ended.
   claim every pub method except [deal_again] {
-    @game.earlier == old @game.earlier
+    @game.earlier_scores == old @game.earlier_scores
       and if is_in_step(old @phase, old @game) and (old @game).is_round_over() {
         identical(@game, old @game)
       }
@@ -76,9 +75,8 @@ spec fn is_in_step(phase: Phase, played: Game) -> Bool {
   current = played.round
   match phase {
     :your_turn(some(team)) => played.is_your_turn() and current.allows(:dive(team))
-    :your_turn(none) => played.is_your_turn()
-      and current.allows(:pass)
-      and every team: Team { not current.allows(:dive(team)) }
+    :your_turn(none) =>
+      played.is_your_turn() and current.allows(:pass) and has_nothing_to_play(current)
     :thinking => current.stage() is :choosing and current.turn != your_seat
     :diving(dive) => current.board.last() == dive
     :throwing(flight) => current.stage() == :bouncing(flight)
@@ -185,7 +183,8 @@ pub fn App.skip_ahead(edit self) {
   }
 }
 
-// Finishing an animation takes the round a step on, or else leads to a phase that does.
+// Finishing an animation takes the round a step on, or else leads to a phase that does. The phase
+// adds at most 2, so a step of the round counts for 3.
 spec fn App.steps_left(self) -> Int {
   3 * @game.round.steps_left() + match @phase {
     :diving(_) => 2

@@ -1,9 +1,8 @@
 // A whole game: several rounds, their scores and logs, and who sits where.
 import random { Rng }
-import ./bounce { Dive }
-import ./cards { Seat, next_seat, seat_count }
+import ./cards { Seat, seat_count }
 import ./opponent { Opponent }
-import ./round { Move, Round, look_alike }
+import ./round { Move, Round, is_after_move, look_alike }
 import ./round_log { RoundLog, event_of }
 
 // Everyone leads once.
@@ -23,21 +22,21 @@ pub type Scores = [Int; seat_count]
 pub type Game {
   pub readonly round: Round,
   pub readonly log: RoundLog,
-  // The scores and the logs of the rounds before this one.
-  pub readonly earlier: List<Scores> = [],
+  // These have an item for each round before this one.
+  pub readonly earlier_scores: List<Scores> = [],
   pub readonly earlier_logs: List<RoundLog> = [],
   dealer: Rng,
   // The opponents have their own random numbers, which say nothing about the deal.
   hunches: Rng,
 }
-  claim @earlier.size < round_count
-  claim every scores in @earlier {
+  claim @earlier_scores.size < round_count
+  claim every scores in @earlier_scores {
     every seat: Seat { 0 <= scores[seat] <= 40 }
   }
   // Scores that are written down stay as they are.
-  claim every method except [start_next_round] { @earlier == old @earlier }
+  claim every method except [start_next_round] { @earlier_scores == old @earlier_scores }
   // The log is never behind the round, and no line of it is changed or lost.
-  claim @log.ends_at(@round) and @earlier_logs.size == @earlier.size
+  claim @log.ends_at(@round) and @earlier_logs.size == @earlier_scores.size
   claim every method except [start_next_round] {
     @log.is_one_step_after(old @log) and @earlier_logs == old @earlier_logs
   }
@@ -45,7 +44,7 @@ pub type Game {
   claim every method except [make_opponent_move] { identical(@hunches, old @hunches) }
 
 pub fn Game.new(seed: u64) -> Game {
-  claim result.earlier.is_empty() and result.log.size() == 1
+  claim result.earlier_scores.is_empty() and result.log.size() == 1
   claim every seat: Seat { result.round.hands[seat].size() == 10 }
 
   // Every game begins with the same hunches, so they can't give away the seed of its deals.
@@ -56,7 +55,7 @@ pub fn Game.new(seed: u64) -> Game {
   Game { round: first, log: RoundLog.new(first), dealer, hunches: random.stream(1, 1) }
 }
 
-pub fn Game.round_number(self) -> Int { @earlier.size + 1 }
+pub fn Game.round_number(self) -> Int { @earlier_scores.size + 1 }
 
 // The first round's index is 0.
 pub fn Game.log_of(self, round_index: Size) -> read RoundLog {
@@ -77,15 +76,6 @@ pub fn Game.is_over(self) -> Bool {
 
 // Whether anything has happened since the first deal.
 pub fn Game.has_begun(self) -> Bool { @round_number() > 1 or @log.size() > 1 }
-
-// Whether this move has been made, and nothing else has happened yet.
-pub spec fn is_after_move(before: Round, after: Round, move: Move) -> Bool {
-  after.turn == next_seat(before.turn) and after.pool == before.pool and match move {
-    :dive(team) => after.board == before.board + [Dive { owner: before.turn, team }]
-      and after.flights_due() == before.preview(team)
-    :pass => after.board == before.board and after.hands == before.hands
-  }
-}
 
 pub fn Game.make_your_move(edit self, move: Move) {
   require @is_your_turn() and @round.allows(move)
@@ -169,32 +159,32 @@ pub fn Game.start_next_round(edit self) {
   claim every seat: Seat { @round.hands[seat].size() == 10 }
   claim @earlier_logs == old @earlier_logs + [old @log] and @log.size() == 1
 
-  @earlier = @score_sheet()
-  @round = Round.deal(@earlier.size, edit @dealer)
+  @earlier_scores = @score_sheet()
+  @round = Round.deal(@earlier_scores.size, edit @dealer)
   @earlier_logs.push(replace(edit @log, RoundLog.new(@round)))
 }
 
 // Has a row for each round that's over. Each card left in a hand is one point.
 pub fn Game.score_sheet(self) -> List<Scores> {
-  claim result.size == @earlier.size + Int(@is_round_over())
-  claim result[..@earlier.size] == @earlier
+  claim result.size == @earlier_scores.size + Int(@is_round_over())
+  claim result[..@earlier_scores.size] == @earlier_scores
   claim every scores in result {
     every seat: Seat { 0 <= scores[seat] <= 40 }
   }
 
   claim if @is_round_over() {
     every seat: Seat {
-      result[@earlier.size][seat] == @round.hands[seat].counts.sum()
+      result[@earlier_scores.size][seat] == @round.hands[seat].counts.sum()
     }
   }
 
-  if @is_round_over() { @earlier + [@round.hand_sizes()] } else { @earlier }
+  if @is_round_over() { @earlier_scores + [@round.hand_sizes()] } else { @earlier_scores }
 }
 
 pub fn Game.total(self, seat: Seat) -> Int {
   claim never panics
   claim result
-    == @earlier.sum(scores => scores[seat])
+    == @earlier_scores.sum(scores => scores[seat])
       + if @round.stage() is :won(_) { @round.hands[seat].counts.sum() } else { 0 }
 
   @score_sheet().sum(scores => scores[seat])

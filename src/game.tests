@@ -47,8 +47,8 @@ test "a game has four rounds, everyone leads one, and the cards left add up to t
 }
 
 test "the lowest total leads, and a tie is shared" {
-  expect Game { ..Game.new(1), earlier: [[3, 0, 5, 2], [0, 4, 1, 2]] }.leaders() == [0]
-  expect Game { ..Game.new(1), earlier: [[3, 0, 5, 2], [1, 2, 1, 0]] }.leaders() == [1, 3]
+  expect Game { ..Game.new(1), earlier_scores: [[3, 0, 5, 2], [0, 4, 1, 2]] }.leaders() == [0]
+  expect Game { ..Game.new(1), earlier_scores: [[3, 0, 5, 2], [1, 2, 1, 0]] }.leaders() == [1, 3]
 }
 
 test "a seed gives the same deal each time, and another seed gives another" {

@@ -1,5 +1,5 @@
 // One round, from the deal until someone's hand is empty.
-part sight
+part round_proofs, sight
 
 import random { Rng }
 import ./bounce {
@@ -62,37 +62,6 @@ spec fn is_ever_heavier(board: [Dive]) -> Bool {
   every later in 0..board.size {
     every earlier in 0..later { board[earlier].team.weight() < board[later].team.weight() }
   }
-}
-
-// Whether the only change from `before` to `after` is that this seat has gained the team.
-pub spec fn gains(before: Hands, after: Hands, owner: Seat, team: Team) -> Bool {
-  every seat: Seat {
-    every diver: Diver {
-      after[seat].count(diver)
-        == before[seat].count(diver) + if seat == owner { team.count(diver) } else { 0 }
-    }
-  }
-}
-
-// Every step of a round makes this smaller, and it's never negative, so every round ends. The pool
-// only grows. Until the board is next tipped into it, the top weight only rises. Between two plays,
-// teams only leave the board, and the turn comes round to the last player.
-pub spec fn Round.steps_left(self) -> Int {
-  passes_left = if @board.last() is some(top) {
-    (top.owner - @turn + seat_count) % seat_count
-  } else {
-    0
-  }
-
-  250 * (40 - @pool.size()) + 5 * (40 - top_weight(@board)) + @board.size + passes_left
-}
-
-pub proof fn steps_left_is_never_negative(round: Round) { claim round.steps_left() >= 0 }
-
-// Someone who can't pass always has a team to play.
-pub proof fn there_is_always_a_move(round: Round) {
-  require round.stage() is :choosing
-  claim round.allows(:pass) or any diver: Diver { round.allows(:dive(Team { diver, size: 1 })) }
 }
 
 pub fn Round.deal(leader: Seat, edit rng: Rng) -> Round {
@@ -280,28 +249,6 @@ pub fn Round.throw_next(edit self) {
     }
     :pool => @pool.add(team)
   }
-}
-
-// Playing all that's left in a hand wins the round, just when the preview shows nothing coming back
-// to it. Only the prover uses this.
-pub fn last_play_wins_as_previewed(edit round: Round, team: Team) -> Bool {
-  require round.allows(:dive(team)) and round.hands[round.turn].size() == team.size
-  claim result
-
-  player = round.turn
-  is_promised = not comes_back_to(player, round.preview(team))
-  round.make(:dive(team))
-  while round.stage() is :bouncing(_) {
-    invariant every seat: Seat { seat == player or round.hands[seat].size() > 0 }
-    invariant is_promised
-      == (round.hands[player].size() == 0 and every flight in round.flights_due() {
-        flight.landing is :pool or flight.dive.owner != player
-      })
-
-    round.throw_next()
-  }
-
-  is_promised == (round.stage() == :won(player))
 }
 
 // Tips the whole board into the pool.

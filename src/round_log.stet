@@ -4,8 +4,11 @@ part unbeatable
 
 import ./bounce { Dive, Flight, bounce_from, comes_back_to, preview }
 import ./cards { Cards, Diver, Seat, Team, seat_count }
-import ./game { is_after_move, your_seat }
-import ./round { Hands, Move, Round, gains, look_alike, most_held_is_enough }
+import ./game { your_seat }
+import ./round {
+  Hands, Move, Round, gains, has_nothing_to_play, hidden_cards_are_unseen, is_after_move,
+  look_alike, most_held_is_enough,
+}
 
 // Why someone passed. An opponent's reason is untold until the round is over.
 pub type Reason = forced | chosen | untold
@@ -58,10 +61,6 @@ spec fn tells(event: Event, before: Round, after: Round) -> Bool {
       and starter == after.turn
     :ended(winner) => after == before and after.stage() == :won(winner)
   }
-}
-
-pub spec fn has_nothing_to_play(current: Round) -> Bool {
-  every team: Team { not current.allows(:dive(team)) }
 }
 
 pub spec fn RoundLog.table_at(self, at: Int) -> Round? { @entries.get(at)?.table }

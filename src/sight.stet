@@ -79,21 +79,23 @@ pub fn Round.sight_of(self, viewer: Seat) -> Sight {
 // Whether the rounds differ only in how the cards that this seat can't see are shared among the
 // other hands.
 pub spec fn look_alike(a: Round, b: Round, viewer: Seat) -> Bool {
-  a.turn == b.turn
-    and a.board == b.board
-    and a.bounce == b.bounce
+  a.turn == b.turn and a.bounce == b.bounce and show_same_cards(a, b, viewer)
+}
+
+spec fn show_same_cards(a: Round, b: Round, viewer: Seat) -> Bool {
+  a.board == b.board
     and a.pool == b.pool
     and a.remembered == b.remembered
     and a.hands[viewer] == b.hands[viewer]
     and every seat: Seat { a.hands[seat].size() == b.hands[seat].size() }
 }
 
-// However the hidden cards are shared among the other hands, a player's sight is the same.
-pub proof fn hidden_cards_are_unseen(a: Round, b: Round) {
-  require a.turn == b.turn and a.hands[a.turn] == b.hands[b.turn]
-  require a.board == b.board and a.pool == b.pool and a.remembered == b.remembered
-  require every seat: Seat { a.hands[seat].size() == b.hands[seat].size() }
-  claim a.sight() == b.sight()
+// However the hidden cards are shared among the other hands, a player's sight is the same. This is
+// why it's safe to give an opponent its sight, and to let the log reason from yours.
+pub proof fn hidden_cards_are_unseen(a: Round, b: Round, viewer: Seat) {
+  require show_same_cards(a, b, viewer)
+  claim a.sight_of(viewer) == b.sight_of(viewer)
+  claim if a.turn == viewer and b.turn == viewer { a.sight() == b.sight() }
 }
 
 // Nobody holds more of a diver than another player can tell that they might.

@@ -187,7 +187,7 @@ proof fn might_have_gives_nothing_away(a: RoundLog, b: RoundLog, at: Size, seat:
   claim a.might_have(at, seat, team) == b.might_have(at, seat, team)
 
   last = a.entries.size - 1
-  prove a.entries[last].table.sight_of(your_seat) == b.entries[last].table.sight_of(your_seat)
+  hidden_cards_are_unseen(a.entries[last].table, b.entries[last].table, your_seat)
   gains_give_nothing_away(a.entries[at + 1..], b.entries[at + 1..], seat, team.diver)
   prove a.most_held(at, seat, team.diver) == b.most_held(at, seat, team.diver)
 }

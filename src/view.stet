@@ -12,8 +12,8 @@ import ./table_page { draw_table }
 
 // Whether a move has been made, and the scores of all four rounds have yet to appear.
 spec fn has_something_to_lose(app: App) -> Bool {
-  (app.game.earlier.size > 0 or app.game.log.size() > 1)
-    and not (app.phase is :scores and app.game.earlier.size == 3)
+  (app.game.earlier_scores.size > 0 or app.game.log.size() > 1)
+    and not (app.phase is :scores and app.game.earlier_scores.size == 3)
 }
 
 // This runs again after every key or timer, so it changes the state only inside handlers.
