@@ -1,4 +1,12 @@
-// Which plays the log says that nobody can top.
+// Which plays the log says that nobody can top. `is_unbeatable` is the code that decides, and it's
+// proved against two rules:
+// - `looks_unbeatable` goes by what you know. The code always agrees with it, which is how
+//   `log_gives_nothing_away` shows that the words give away no hidden card.
+// - `is_really_unbeatable` goes by the real hands. The code never says more than this, and once the
+//   round is over it says just as much.
+//
+// The code and both rules predict what the bounce will send home. `unbeatable_is_true` checks that
+// prediction, by letting the bounce really finish and then looking at the hands.
 part of round_log
 
 // Whether this line is a play that doesn't win the round, and that you can be sure none of the
@@ -25,7 +33,7 @@ fn RoundLog.is_unbeatable(self, at: Size) -> Bool {
       invariant every earlier in rivals[..tried] { @is_ruled_out(at, seat, earlier) }
 
       returned = flights.sum(flight => flight.returns(seat, rival.diver))
-      if @most_held(at, seat, rival.diver) + returned >= rival.size {
+      if @most_held_then(at, seat, rival.diver) + returned >= rival.size {
         prove @might_have(at, seat, rival) and rival.weight() > team.weight()
         return false
       }
@@ -50,15 +58,6 @@ spec fn RoundLog.looks_unbeatable(self, at: Size) -> Bool {
     }
 }
 
-// Whether this seat might have had the team once this line's bounce had finished.
-spec fn RoundLog.might_have(self, at: Size, seat: Seat, team: Team) -> Bool {
-  opaque
-
-  require at < @entries.size
-
-  team.size <= @most_held(at, seat, team.diver) + due_back(@entries[at].table, seat, team.diver)
-}
-
 // The rule by the real hands.
 spec fn RoundLog.is_really_unbeatable(self, at: Size) -> Bool {
   require at < @entries.size
@@ -74,12 +73,24 @@ spec fn RoundLog.is_really_unbeatable(self, at: Size) -> Bool {
     }
 }
 
+// Whether this seat might have had the team once this line's bounce had finished.
+spec fn RoundLog.might_have(self, at: Size, seat: Seat, team: Team) -> Bool {
+  opaque
+
+  require at < @entries.size
+
+  team.size
+    <= @most_held_then(at, seat, team.diver) + due_back(@entries[at].table, seat, team.diver)
+}
+
+// Whether this seat lacks the team by both rules. It's what the code's loops establish.
 spec fn RoundLog.is_ruled_out(self, at: Size, seat: Seat, team: Team) -> Bool {
   require at < @entries.size
 
   not @might_have(at, seat, team) and not will_have(@entries[at].table, seat, team)
 }
 
+// These three look ahead to when the bounce at this table has finished.
 spec fn will_have(table: Round, seat: Seat, team: Team) -> Bool {
   team.size <= table.hands[seat].count(team.diver) + due_back(table, seat, team.diver)
 }
@@ -94,8 +105,9 @@ spec fn due_back(table: Round, seat: Seat, diver: Diver) -> Int {
 }
 
 // The most of this diver that this seat might have held just after this line, for all that you know
-// by now. Until the round is over, going by the real hands would give their hidden cards away.
-fn RoundLog.most_held(self, at: Size, seat: Seat, diver: Diver) -> Int {
+// by now. Until the round is over, going by the real hands would give their hidden cards away. So
+// this asks `Sight.most_held` about the hand as it is now, and takes off what it has gained since.
+fn RoundLog.most_held_then(self, at: Size, seat: Seat, diver: Diver) -> Int {
   require at < @size()
   claim never panics
   claim terminates
@@ -189,7 +201,7 @@ proof fn might_have_gives_nothing_away(a: RoundLog, b: RoundLog, at: Size, seat:
   last = a.entries.size - 1
   hidden_cards_are_unseen(a.entries[last].table, b.entries[last].table, your_seat)
   gains_give_nothing_away(a.entries[at + 1..], b.entries[at + 1..], seat, team.diver)
-  prove a.most_held(at, seat, team.diver) == b.most_held(at, seat, team.diver)
+  prove a.most_held_then(at, seat, team.diver) == b.most_held_then(at, seat, team.diver)
 }
 
 proof fn gains_give_nothing_away(a: [Entry], b: [Entry], seat: Seat, diver: Diver) {
