@@ -110,3 +110,11 @@ test "a board of eleven teams shows every weight, and as much of each owner's na
   expect labels.map(((_, owner)) => owner).join(" ")
     == "You Pip Brun Marg You Marg You Pip Marg Pip Marg"
 }
+
+test "README.md's example previews the throw that it describes" {
+  screen = after("\r \r ").read()
+  expect screen.labels() == [(4, "You"), (5, "Pip"), (6, "Bruno"), (10, "Marge")]
+  expect screen.arrows() == [(4, :pool)] and screen.hits() == [4]
+  expect screen.message()
+    == "Play two Bears, weighing 14. The bounce is 14 − 10 = 4. It throws your 2+2 into the pool."
+}
