@@ -1,6 +1,6 @@
 // Types into the built program, PROGRAM, on a terminal of its own, and checks what it draws.
 //
-// Whole screens and games are tested in src/view.tests.
+// Whole screens and games are tested in src/screen.tests and src/playing.tests.
 import exec
 import net
 import settings
