@@ -101,25 +101,27 @@ that you've seen prove them. The rest appear when the round is over.
   no score is changed or lost during a game, and the lowest total wins.
 - **Your turn.** Whenever you can play, a team that you may play is picked, and confirming plays that
   team. Picking a diver by its number gives its smallest playable team, unless that number made the
-  present pick. Waiting or skipping never plays a card for you, or passes when you could play.
+  present pick. Waiting or skipping never plays a card for you, and passes only when you have
+  nothing to play.
 - **The game can't get stuck.** An opponent always finds a move that's allowed, and every round ends.
 - **Your opponents can't cheat.** Their moves don't depend on who holds the cards that they can't
   see, on what will be dealt next, or on whether a pass was forced. They remember a card from when it
   flies home until one like it is played from that hand, and never remember one that isn't there.
 - **The log is true.** It records every step in order, with the table as it then stood, and loses
-  none until a new game. It calls a play unbeatable only if it is, and once the round is over, it
-  calls every such play so. Until then, it gives away no hidden card and no opponent's reason for
-  passing.
+  none until a new game. It marks a play as one that nobody can top only if that's so, and once the
+  round is over, it marks every such play. Until then, it gives away no hidden card and no opponent's
+  reason for passing.
 - **Your game is safe.** Nothing in it changes while the log or the rules are open. From the first
-  move until the final scores, only a y to the question about quitting ends it, apart from Ctrl-C
-  and signals.
+  move until the final scores, the program only quits for a y to its question. The proof doesn't
+  cover Ctrl-C or signals, which end it at once.
 
 ## What's only tested
 `stet test --scripts` tests the rest, and compares rounds of random moves with a plain model.
 
 - **The screen.** All of the drawing and wording is only tested. Eight whole games are read back
   from the screen at each step, to check that the cards, arrows, previews and scores are right, and
-  that nothing depends on hidden cards. Crowded boards are tested on random piles of up to 18 teams.
+  that nothing shown depends on hidden cards. Crowded boards are tested on random piles of up to 18
+  teams.
 - **The keys.** Tests check what each key does, that every allowed play can be picked, that a digit
   goes on to the next size, when q asks, and that the bottom line offers the keys that work.
 - **The log's page.** Its words, its table and the line that it selects are compared with a separate
